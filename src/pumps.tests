@@ -1,0 +1,29 @@
+fn Pumps.wait_until(edit self, minute: Minute) {
+  while @now < minute { @pass_minute() }
+}
+
+fn small_pumps() -> Pumps { Pumps.new(Amounts { nutrient: 50, acid: 20 }) }
+
+test "a dose comes off its own pump's allowance, until midnight" {
+  var pumps = small_pumps()
+  pumps.run(Pulse { pump: :nutrient, ml: 30 })
+  pumps.wait_until(1439)
+  expect pumps.allowance(:nutrient) == 20 and pumps.allowance(:acid) == 20
+  pumps.run(Pulse { pump: :nutrient, ml: 20 })
+  expect pumps.allowance(:nutrient) == 0
+  pumps.pass_minute()
+  expect pumps.allowance(:nutrient) == 50
+}
+
+test "the other pump waits for 20 minutes after the latest dose, even past midnight" {
+  var pumps = small_pumps()
+  pumps.wait_until(1425)
+  pumps.run(Pulse { pump: :acid, ml: 1 })
+  expect pumps.allowance(:nutrient) == 0
+  pumps.wait_until(1430)
+  pumps.run(Pulse { pump: :acid, ml: 1 })
+  pumps.wait_until(1449)
+  expect pumps.allowance(:nutrient) == 0
+  pumps.pass_minute()
+  expect pumps.allowance(:nutrient) == 50
+}
