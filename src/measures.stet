@@ -8,7 +8,25 @@ pub const minutes_per_day = 1440
 // How long it takes for anything that's poured in to mix through the tank.
 pub const mixing_minutes = 20
 
-pub type Pump = nutrient | acid
+// Conductivity in µS/cm, which stands for the strength of the nutrients. The ranges are the
+// probes'.
+pub type Ec = Int where 0 <= it <= 10_000
+pub type Hundredths = Decimal(2)
+pub type Ph = Hundredths where 0 <= it <= 14
+
+pub data Reading { ec: Ec, ph: Ph }
+
+pub const tank_ml = 100_000
+pub type WaterMl = Int where 0 <= it <= tank_ml
+
+pub const fresh_water = Reading { ec: 200, ph: 7.40 }
+
+// A step is the least that a probe can show, which is 1 µS/cm or 0.01 pH. In a full tank, 1 mL of
+// nutrient raises the EC by 4 steps, and 1 mL of acid lowers the pH by 1.
+pub table Pump | steps_per_ml: Int {
+  nutrient     | 4
+  acid         | 1
+}
 
 // A pump moves 1 mL a second, and a pulse has to fit in its minute.
 pub type PulseMl = Int where 1 <= it <= 60

@@ -1,0 +1,46 @@
+fn full_tank() -> Tank { Tank.new(Reading { ec: 1400, ph: 5.90 }) }
+
+fn after(take tank: Tank, minutes: Int) -> Tank {
+  for _ in 0..minutes { tank.pass_minute() }
+  tank
+}
+
+// Returns how far a pulse has moved the EC and the pH, in steps, beside a tank that had none.
+fn effect(pulse: Pulse, minutes: Int) -> (F64, F64) {
+  var tank = full_tank()
+  tank.pour(pulse)
+  dosed = after(tank, minutes)
+  plain = after(full_tank(), minutes)
+  ((dosed.ec - plain.ec).round(), ((dosed.ph - plain.ph) * 100.0).round())
+}
+
+test "a dose is unseen for 5 minutes, and has all mixed in after 20" {
+  nutrient = Pulse { pump: :nutrient, ml: 15 }
+  expect effect(nutrient, 5) == (0.0, 0.0)
+  expect effect(nutrient, 10) == (20.0, 0.0)
+  expect effect(nutrient, each(20, 40)) == (60.0, 0.0)
+  expect effect(Pulse { pump: :acid, ml: 15 }, 20) == (0.0, -15.0)
+}
+
+test "in a day the plants drink 10 L, lower the EC and raise the pH" {
+  tank = after(full_tank(), 1440)
+  expect tank.level_ml == 89_920 and tank.ec.round() == 1328.0
+  expect tank.ph.to_fixed(2) == "6.19"
+}
+
+test "a top-up fills the tank, and moves it toward fresh water as it mixes" {
+  var tank = after(full_tank(), 1440)
+  expect tank.top_up() == 10_080
+  expect tank.top_up() == 0
+  expect after(tank, 5).ec.round() == 1327.0
+  mixed = after(tank, 20)
+  expect mixed.ec.round() == 1218.0 and mixed.ph.to_fixed(2) == "6.31"
+}
+
+test "a sample is close to the truth, even at the ends of the probes' ranges" (
+  start: Reading,
+  minute: Minute,
+) {
+  sample = Tank.new(start).sample(minute)
+  expect (sample.ec - start.ec).abs() <= 8 and (sample.ph.units - start.ph.units).abs() <= 2
+}
