@@ -1,0 +1,38 @@
+#include "controller.h"
+
+#define MINUTES_PER_DAY 1440
+#define MIXING_MINUTES 20
+#define CHECK_MINUTES 5
+
+#define EC_MARGIN 10
+#define PH_MARGIN 3
+
+static const int32_t pulse_ml[PUMP_COUNT] = {[PUMP_NUTRIENT] = 10, [PUMP_ACID] = 5};
+
+static bool try_pump(struct controller *controller, int64_t minute, enum pump pump,
+                     struct pulse *pulse) {
+  enum pump other = pump == PUMP_NUTRIENT ? PUMP_ACID : PUMP_NUTRIENT;
+  if (minute < controller->mixed_at[other]) return false;
+  if (controller->used_ml[pump] + pulse_ml[pump] > controller->limit_ml[pump]) return false;
+
+  controller->used_ml[pump] += pulse_ml[pump];
+  controller->mixed_at[pump] = minute + MIXING_MINUTES;
+  *pulse = (struct pulse){.pump = pump, .ml = pulse_ml[pump]};
+  return true;
+}
+
+bool controller_decide(struct controller *controller, int64_t minute, const struct levels *reading,
+                       struct pulse *pulse) {
+  if (minute / MINUTES_PER_DAY != controller->day) {
+    controller->day = minute / MINUTES_PER_DAY;
+    controller->used_ml[PUMP_NUTRIENT] = 0;
+    controller->used_ml[PUMP_ACID] = 0;
+  }
+
+  if (!reading || minute % CHECK_MINUTES != 0) return false;
+
+  bool wants_nutrient = reading->ec < controller->target.ec - EC_MARGIN;
+  bool wants_acid = reading->ph > controller->target.ph + PH_MARGIN;
+  return (wants_nutrient && try_pump(controller, minute, PUMP_NUTRIENT, pulse)) ||
+         (wants_acid && try_pump(controller, minute, PUMP_ACID, pulse));
+}
