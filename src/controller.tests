@@ -1,0 +1,50 @@
+import ./measures { Amounts, Minute }
+
+const target = Reading { ec: 1400, ph: 5.90 }
+
+fn nutrient(ml: PulseMl) -> Pulse { Pulse { pump: :nutrient, ml } }
+fn acid(ml: PulseMl) -> Pulse { Pulse { pump: :acid, ml } }
+
+// Returns pumps that gave these pulses at minute 0, and have been idle until `now`.
+fn pumps_at(now: Minute, pulses: [Pulse]) -> Pumps {
+  var pumps = Pumps.new(Amounts { nutrient: 50, acid: 50 })
+  for pulse in pulses {
+    if pulse.ml > pumps.allowance(pulse.pump) { panic("a test's pulses keep to the rules") }
+    pumps.run(pulse)
+  }
+
+  while pumps.now < now { pumps.pass_minute() }
+  pumps
+}
+
+fn decision(now: Minute, pulses: [Pulse], reading: Reading?) -> Pulse? {
+  var controller = Controller.new(target)
+  controller.decide(pumps_at(now, pulses), reading)
+}
+
+test "a pulse is sized to the shortfall, every five minutes, with the nutrient first" {
+  expect decision(0, [], Reading { ec: 1381, ph: 5.94 }) is none
+  expect decision(0, [], Reading { ec: 1380, ph: 5.95 }) == nutrient(5)
+  expect decision(0, [], Reading { ec: 1381, ph: 5.95 }) == acid(5)
+  expect decision(0, [], Reading { ec: 2000, ph: 4.00 }) is none
+  expect decision(5, [], Reading { ec: 0, ph: 14 }) == nutrient(30)
+  expect decision(5, [], Reading { ec: 1400, ph: 14 }) == acid(15)
+  expect decision(6, [], Reading { ec: 0, ph: 14 }) is none
+  expect decision(5, [], none) is none
+}
+
+test "a dose that's still mixing isn't given again" {
+  weak = Reading { ec: 1320, ph: 5.90 }
+  expect decision(5, [nutrient(20)], weak) is none
+  expect decision(5, [nutrient(5), nutrient(5)], weak) == nutrient(10)
+  expect decision(20, [nutrient(20)], weak) == nutrient(15)
+  expect decision(25, [nutrient(20)], weak) == nutrient(20)
+  expect decision(5, [acid(4)], Reading { ec: 1400, ph: 6.00 }) == acid(6)
+}
+
+test "a pulse is cut to what's left of the limit, and then the other pump has its turn" {
+  far = Reading { ec: 0, ph: 14 }
+  expect decision(5, [nutrient(47)], far) == nutrient(3)
+  expect decision(15, [nutrient(50)], far) is none
+  expect decision(20, [nutrient(50)], far) == acid(15)
+}

@@ -1,0 +1,39 @@
+// Estimates how much of what was poured in hasn't shown in the smoothed reading yet.
+import ./measures { Pump }
+import ./pumps { Dose, Pumps }
+
+// Nothing shows for 8 minutes, and then it shows evenly over 16. That's a little later than it
+// mixes, because the smoothing trails the tank.
+const hidden_minutes = 8
+const fade_minutes = 16
+const unseen_minutes = hidden_minutes + fade_minutes
+
+// Returns how much of an addition is still unseen at this age, in sixteenths.
+fn unseen_share(age: Int) -> Int {
+  if age >= unseen_minutes { 0 } else { min(unseen_minutes - age, fade_minutes) }
+}
+
+// Returns how many more steps this pump's doses will move the reading, rounded up.
+pub fn dose_steps(pumps: Pumps, pump: Pump) -> Int {
+  // **Nothing forgotten.** Each of the pump's doses in the whole log counts once, by its age.
+  claim result == (sixteenths(pumps.doses, pump, pumps.now) * pump.steps_per_ml + 15) / 16
+  claim result >= 0
+
+  var total = 0
+  for at, dose in reverse pumps.doses {
+    invariant total == sixteenths(pumps.doses[at..], pump, pumps.now) and total >= 0
+
+    age = pumps.now - dose.minute
+    if age >= unseen_minutes { break }
+    if dose.pulse.pump == pump { total += dose.pulse.ml * unseen_share(age) }
+  }
+
+  (total * pump.steps_per_ml).ceil_div(fade_minutes)
+}
+
+pub spec fn sixteenths(doses: [Dose], pump: Pump, now: Int) -> Int {
+  doses.sum(dose => {
+    share = max(0, min(16, dose.minute + 24 - now))
+    if dose.pulse.pump == pump { dose.pulse.ml * share } else { 0 }
+  })
+}
