@@ -1,5 +1,6 @@
-// One tank with its pumps, its probes and its controller, run a minute at a time.
-import ./legacy { OldController, Smoother }
+// One tank with its pumps, its probes and both controllers, run a minute at a time.
+import ./controller { Controller }
+import ./legacy { Legacy, OldController, Smoother }
 import ./measures { Amounts, Minute, Pulse, Reading, WaterMl }
 import ./pumps { Dose, Pumps }
 import ./tank { Tank }
@@ -9,8 +10,14 @@ pub data Setup { start: Reading, target: Reading, limits: Amounts }
 // What the world does in one minute.
 pub data Events { is_stale: Bool = false, is_top_up: Bool = false }
 
-// What happened in one minute. The reading is smoothed, and is none if it's stale.
-pub data Step { reading: Reading?, water_ml: WaterMl, ran: Pulse?, used_today: Amounts }
+// What happened in one minute.
+pub data Step {
+  reading: Reading?,  // It's smoothed, and is none if it's stale.
+  water_ml: WaterMl,
+  ran: Pulse?,
+  wanted: Pulse?,  // The new controller's pulse, which is only a shadow before the takeover.
+  used_today: Amounts,
+}
 
 // Nothing is proved about the C code, so each of its pulses is checked before it runs.
 pub data UnsafePulse { minute: Minute, pulse: Pulse }
@@ -23,19 +30,25 @@ pub UnsafePulse is Shown {
 
 pub type Rig {
   pub readonly pumps: Pumps,
+  pub readonly takeover: Minute?,
   tank: Tank,
   smoother: Smoother,
   old_controller: OldController,
+  new_controller: Controller,
 }
 
-pub fn Rig.new(setup: Setup) -> Rig {
+// With no takeover, the old controller stays in charge.
+pub fn Rig.new(setup: Setup, takeover: Minute?) -> Rig {
   claim result.pumps.limits == setup.limits and result.pumps.doses.is_empty()
+  claim result.pumps.now == 0 and result.takeover == takeover
 
   Rig {
     pumps: Pumps.new(setup.limits),
+    takeover,
     tank: Tank.new(setup.start),
     smoother: Smoother.new(),
     old_controller: OldController.start(setup.target, setup.limits),
+    new_controller: Controller.new(setup.target),
   }
 }
 
@@ -49,23 +62,33 @@ pub fn Rig.step(edit self, events: Events) -> Step {
     @pumps.doses == old @pumps.doses and Tank.pour never called
   }
 
-  claim @pumps.limits == old @pumps.limits
+  claim @pumps.limits == old @pumps.limits and @takeover == old @takeover
   claim if succeeds { @pumps.now == old @pumps.now + 1 }
 
   // **Stale.** No pump runs without a sample from this minute.
   claim if events.is_stale { @pumps.doses == old @pumps.doses }
 
+  // **One in charge.** Only the old controller's pulses run before the takeover, and only the new
+  // one's from that minute on. The new one's are never refused.
+  claim if @takeover is some(minute) and old @pumps.now >= minute {
+    succeeds and result.ran == result.wanted and Legacy.decide never called
+  } else {
+    if succeeds { last Legacy.decide returned asked and result.ran == asked }
+  }
+
   now = @pumps.now
   water_ml: WaterMl = if events.is_top_up { @tank.top_up() } else { 0 }
   reading: Reading? = if events.is_stale { none } else { @smoother.smooth(now, @tank.sample(now)) }
 
-  ran = @ask_old_controller(reading)
+  wanted = @new_controller.decide(@pumps, reading)
+  has_taken_over = @takeover is some(minute) and now >= minute
+  ran = if has_taken_over { wanted } else { @ask_old_controller(reading) }
   if ran is some(pulse) {
     @pumps.run(pulse)
     @tank.pour(pulse)
   }
 
-  step = Step { reading, water_ml, ran, used_today: @pumps.used_today }
+  step = Step { reading, water_ml, ran, wanted, used_today: @pumps.used_today }
   @tank.pass_minute()
   @pumps.pass_minute()
   step
