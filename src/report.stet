@@ -1,0 +1,72 @@
+// Lays out the two versions side by side, as a timeline that's written as the run goes.
+import ./measures { Minute, Pulse, Reading, day_of, minutes_per_day }
+import ./rig { Step }
+
+// One minute in both versions: the tank that keeps the old controller, and the one that changes.
+pub data Row { minute: Minute, kept: Step, changed: Step }
+
+fn Row.differs(self) -> Bool { @kept.ran != @changed.wanted }
+
+pub type Report { takeover: Minute, interval: Interval, was_stale: Bool = false }
+pub type Interval = Int where it >= 1
+
+pub fn Report.new(takeover: Minute, interval: Interval) -> Report { Report { takeover, interval } }
+
+pub const heading = """
+  * marks pulses that differ. A pulse in brackets is a shadow, and didn't run.
+
+                     old controller               new controller
+    minute day time     EC    pH  pulse              EC    pH  pulse
+
+  """
+
+// Takes each minute in turn, and returns the lines to print for it, if any.
+pub fn Report.add(edit self, row: Row) -> Text {
+  notes = @notes(row)
+  @was_stale = row.changed.reading is none
+  if not row.differs() and notes.is_empty() and row.minute % @interval != 0 { return "" }
+
+  mark = if row.differs() { "*" } else { " " }
+  kept = side(row.kept.reading, row.kept.ran, is_shadow: false)
+  changed = side(row.changed.reading, row.changed.wanted, is_shadow: row.minute < @takeover)
+  line = "{mark} {clock(row.minute)} {kept} {changed}  {notes.join(", ")}"
+  "{line.trim_end()}\n"
+}
+
+fn Report.notes(self, row: Row) -> List<Text> {
+  var notes = List<Text>()
+  if row.minute == @takeover { notes.push("takeover") }
+
+  water_ml = row.changed.water_ml
+  if water_ml > 0 {
+    notes.push("top-up {(F64(water_ml) / 1000.0).to_fixed(2)} L")
+  }
+
+  is_stale = row.changed.reading is none
+  if is_stale != @was_stale {
+    notes.push(if is_stale { "sensors out" } else { "sensors back" })
+  }
+
+  notes
+}
+
+fn clock(minute: Minute) -> Text {
+  of_day = minute % minutes_per_day
+  time = "{(of_day / 60).zero_pad(2)}:{(of_day % 60).zero_pad(2)}"
+  "{"{minute}".pad_start(6)} {"{day_of(minute) + 1}".pad_start(3)} {time}"
+}
+
+fn side(reading: Reading?, pulse: Pulse?, is_shadow: Bool) -> Text {
+  levels = match reading {
+    some(fresh) => "{"{fresh.ec}".pad_start(5)} {"{fresh.ph}".pad_start(5)}"
+    none => "stale stale"
+  }
+
+  action = match pulse {
+    some(given) if is_shadow => "({given.pump} {given.ml} mL)"
+    some(given) => "{given.pump} {given.ml} mL"
+    none => "-"
+  }
+
+  "{levels}  {action.pad_end(16)}"
+}
