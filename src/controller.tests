@@ -19,7 +19,7 @@ fn pumps_at(now: Minute, pulses: [Pulse]) -> Pumps {
 
 fn decision(now: Minute, pulses: [Pulse], reading: Reading?) -> Pulse? {
   var controller = Controller.new(target)
-  controller.decide(pumps_at(now, pulses), reading)
+  controller.decide(pumps_at(now, pulses), reading, 0)
 }
 
 test "a pulse is sized to the shortfall, every five minutes, with the nutrient first" {
@@ -47,4 +47,21 @@ test "a pulse is cut to what's left of the limit, and then the other pump has it
   expect decision(5, [nutrient(47)], far) == nutrient(3)
   expect decision(15, [nutrient(50)], far) is none
   expect decision(20, [nutrient(50)], far) == acid(15)
+}
+
+test "a top-up is made up for before it shows, and only until it shows" {
+  // 5 L of fresh water will take 60 from the EC, and add 0.07 to the pH.
+  var controller = Controller.new(target)
+  expect controller.decide(pumps_at(0, []), target, 5000) == nutrient(15)
+  expect controller.decide(pumps_at(5, [nutrient(15)]), target, 0) is none
+  expect controller.decide(pumps_at(5, []), Reading { ec: 1500, ph: 5.90 }, 0) == acid(7)
+  expect controller.decide(pumps_at(25, []), target, 0) is none
+  expect controller.top_ups.is_empty()
+}
+
+test "a top-up isn't owed after a stale reading" {
+  var controller = Controller.new(target)
+  _ = controller.decide(pumps_at(1, []), target, 5000)
+  expect controller.decide(pumps_at(2, []), none, 5000) is none
+  expect controller.decide(pumps_at(5, []), target, 0) is none
 }

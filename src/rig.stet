@@ -80,7 +80,7 @@ pub fn Rig.step(edit self, events: Events) -> Step {
   water_ml: WaterMl = if events.is_top_up { @tank.top_up() } else { 0 }
   reading: Reading? = if events.is_stale { none } else { @smoother.smooth(now, @tank.sample(now)) }
 
-  wanted = @new_controller.decide(@pumps, reading)
+  wanted = @new_controller.decide(@pumps, reading, water_ml)
   has_taken_over = @takeover is some(minute) and now >= minute
   ran = if has_taken_over { wanted } else { @ask_old_controller(reading) }
   if ran is some(pulse) {

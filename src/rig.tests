@@ -79,3 +79,12 @@ test "the smoothing goes on after the takeover, and the old decisions don't" {
   expect steps.filter_map(step => step.reading)
     == Legacy.smooth.calls.filter_map(call => call.result)
 }
+
+test "a day's top-up hardly moves the EC, even if the takeover comes just after it" {
+  var rig = Rig.new(Setup { ..weak_tank, start: weak_tank.target }, each(0, 1441))
+  _ = rig.run_for(1440)
+  expect rig.step(Events { is_top_up: true }).water_ml == 10_080
+
+  // With no dose, it would fall by 120.
+  expect rig.run_for(120).all(step => step.reading is some(now) and 1360 <= now.ec <= 1430)
+}

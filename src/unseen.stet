@@ -1,5 +1,5 @@
 // Estimates how much of what was poured in hasn't shown in the smoothed reading yet.
-import ./measures { Pump }
+import ./measures { Minute, Pump, WaterMl }
 import ./pumps { Dose, Pumps }
 
 // Nothing shows for 8 minutes, and then it shows evenly over 16. That's a little later than it
@@ -36,4 +36,13 @@ pub spec fn sixteenths(doses: [Dose], pump: Pump, now: Int) -> Int {
     share = max(0, min(16, dose.minute + 24 - now))
     if dose.pulse.pump == pump { dose.pulse.ml * share } else { 0 }
   })
+}
+
+pub data TopUp { minute: Minute, ml: WaterMl }
+
+pub fn TopUp.is_seen(self, now: Minute) -> Bool { now - @minute >= unseen_minutes }
+
+// Returns how many mL of these top-ups haven't shown yet.
+pub fn water_ml(top_ups: [TopUp], now: Minute) -> Int {
+  top_ups.sum(top_up => top_up.ml * unseen_share(now - top_up.minute)) / fade_minutes
 }
