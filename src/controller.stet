@@ -7,12 +7,18 @@ import ./unseen { TopUp }
 // It decides in the same minutes as the old controller, so that their pulses can be compared.
 const check_minutes = 5
 
-// A shortfall of fewer steps than `margin` is left alone, since it may be noise.
-data Tuning { margin: Int, max_pulse: PulseMl }
+// A shortfall that lasts this long adds as much again to the demand.
+const trim_minutes = 240
+
+data Tuning {
+  margin: Int,    // A demand for fewer steps is left alone, since it may be noise.
+  max_trim: Int,  // The most steps that accumulated error can add to a demand.
+  max_pulse: PulseMl,
+}
 
 table tuning(pump: Pump) -> Tuning {
-  :nutrient => Tuning { margin: 20, max_pulse: 30 }
-  :acid     => Tuning { margin: 5, max_pulse: 15 }
+  :nutrient => Tuning { margin: 20, max_trim: 12, max_pulse: 30 }
+  :acid     => Tuning { margin: 5, max_trim: 3, max_pulse: 15 }
 }
 
 // Returns how many steps this pump has to move one reading to reach the other. It's negative if
@@ -24,14 +30,58 @@ fn steps_between(pump: Pump, from: Reading, to: Reading) -> Int {
   }
 }
 
-pub type Controller { target: Reading, top_ups: List<TopUp> = [] }
+// Returns the accumulated error, in step-minutes, after one more minute of this shortfall.
+fn accumulate(pump: Pump, error: Int, shortfall: Int) -> Int {
+  // A large shortfall is already being dosed for, or can't be. Adding it up would only overshoot.
+  if shortfall.abs() > 2 * tuning(pump).margin { return error }
+
+  // It stops at 0, or the old controller's overshoots would hold doses back after the takeover.
+  (error + shortfall).clamp(0, tuning(pump).max_trim * trim_minutes)
+}
+
+pub type Controller {
+  target: Reading,
+  top_ups: List<TopUp> = [],
+  ec_error: Int = 0,
+  ph_error: Int = 0,
+}
+  claim 0 <= @ec_error <= 12 * trim_minutes and 0 <= @ph_error <= 3 * trim_minutes
 
 pub fn Controller.new(target: Reading) -> Controller { Controller { target } }
 
 // Call this once a minute, with none for a stale reading, and the water added in that minute.
 pub fn Controller.decide(edit self, pumps: Pumps, reading: Reading?, water_ml: WaterMl) -> Pulse? {
   // **No catch-up.** A stale minute gives no pulse, and leaves none owed for later.
-  claim if reading is none { result is none and @top_ups.is_empty() }
+  claim if reading is none {
+    result is none
+      and @top_ups.is_empty()
+      and @ec_error == old @ec_error
+      and @ph_error == old @ph_error
+  }
+
+  // Nor does the first fresh minute stand in for the stale ones.
+  claim (@ec_error - old @ec_error).abs() <= 40 and (@ph_error - old @ph_error).abs() <= 10
+
+  // **No overdose.** Whatever has accumulated, and unless there's fresh water to make up for, a
+  // pulse and the doses that are still mixing go at most 12 µS/cm or 0.03 pH past the target.
+  claim if result is some(pulse) and reading is some(seen) and @top_ups.is_empty() {
+    match pulse.pump {
+      :nutrient => seen.ec + unseen.dose_steps(pumps, :nutrient) + 4 * pulse.ml <= @target.ec + 12
+      :acid => seen.ph.units - unseen.dose_steps(pumps, :acid) - pulse.ml >= @target.ph.units - 3
+    }
+  }
+
+  // **No neglect.** A clear shortfall gets a pulse at the next check, if its pump may run.
+  claim if reading is some(seen) and pumps.now % 5 == 0 and @top_ups.is_empty() {
+    lacks_nutrient = seen.ec + unseen.dose_steps(pumps, :nutrient) <= @target.ec - 20
+    lacks_acid = seen.ph.units - unseen.dose_steps(pumps, :acid) >= @target.ph.units + 5
+    if (lacks_nutrient and pumps.allowance(:nutrient) > 0)
+        or (lacks_acid and pumps.allowance(:acid) > 0) {
+      result is not none
+    }
+  }
+
+  claim @target == old @target
   claim if result is some(pulse) { pulse.ml <= pumps.allowance(pulse.pump) }
 
   fresh = reading else {
@@ -44,8 +94,14 @@ pub fn Controller.decide(edit self, pumps: Pumps, reading: Reading?, water_ml: W
   @top_ups.retain(top_up => not top_up.is_seen(pumps.now))
   if water_ml > 0 { @top_ups.push(TopUp { minute: pumps.now, ml: water_ml }) }
 
+  ec_shortfall = @shortfall(:nutrient, pumps, fresh)
+  ph_shortfall = @shortfall(:acid, pumps, fresh)
+  @ec_error = accumulate(:nutrient, @ec_error, ec_shortfall)
+  @ph_error = accumulate(:acid, @ph_error, ph_shortfall)
+
   if pumps.now % check_minutes != 0 { return none }
-  @pulse_for(:nutrient, pumps, fresh) else @pulse_for(:acid, pumps, fresh)
+  pulse_for(:nutrient, ec_shortfall + @ec_error / trim_minutes, pumps)
+    else pulse_for(:acid, ph_shortfall + @ph_error / trim_minutes, pumps)
 }
 
 // Returns how many steps short of the target the reading will be once everything has mixed in.
@@ -55,8 +111,8 @@ fn Controller.shortfall(self, pump: Pump, pumps: Pumps, reading: Reading) -> Int
   steps_between(pump, reading, @target) + dilution - unseen.dose_steps(pumps, pump)
 }
 
-fn Controller.pulse_for(self, pump: Pump, pumps: Pumps, reading: Reading) -> Pulse? {
-  demand = @shortfall(pump, pumps, reading)
+// Returns a pulse that moves the reading by up to `demand` steps, if one is needed and allowed.
+fn pulse_for(pump: Pump, demand: Int, pumps: Pumps) -> Pulse? {
   most = min(tuning(pump).max_pulse, pumps.allowance(pump))
   if demand < tuning(pump).margin or most == 0 { return none }
   Pulse { pump, ml: min(demand / pump.steps_per_ml, most) }

@@ -65,3 +65,45 @@ test "a top-up isn't owed after a stale reading" {
   expect controller.decide(pumps_at(2, []), none, 5000) is none
   expect controller.decide(pumps_at(5, []), target, 0) is none
 }
+
+// Shows one controller each reading for that many minutes. Returns its first pulse, and when.
+fn first_pulse(spells: [(Reading?, Int)]) -> (Int, Pulse)? {
+  var controller = Controller.new(target), pumps = pumps_at(0, [])
+  for (reading, minutes) in spells {
+    for _ in 0..minutes {
+      if controller.decide(pumps, reading, 0) is some(pulse) { return (pumps.now, pulse) }
+      pumps.pass_minute()
+    }
+  }
+
+  none
+}
+
+const slightly_weak = Reading { ec: 1390, ph: 5.90 }
+
+test "a small shortfall that lasts is dosed for in the end, but not one that may be noise" {
+  expect first_pulse([(slightly_weak, 1000)]) == (240, nutrient(5))
+  expect first_pulse([(Reading { ec: 1400, ph: 5.93 }, 1000)]) == (160, acid(5))
+  expect first_pulse([(Reading { ec: 1393, ph: 5.91 }, 5000)]) is none
+}
+
+test "a surplus pays off accumulated error, but isn't saved up" {
+  strong = Reading { ec: 1410, ph: 5.85 }
+  expect first_pulse([(slightly_weak, 100), (strong, 50), (slightly_weak, 1000)])
+    == (340, nutrient(5))
+  expect first_pulse([(strong, 1000), (slightly_weak, 1000)]) == (1240, nutrient(5))
+}
+
+test "a large shortfall doesn't accumulate" {
+  var controller = Controller.new(target)
+  _ = controller.decide(pumps_at(1, []), Reading { ec: 1359, ph: 6.01 }, 0)
+  expect controller.ec_error == 0 and controller.ph_error == 0
+  _ = controller.decide(pumps_at(2, []), Reading { ec: 1360, ph: 6.00 }, 0)
+  expect controller.ec_error == 40 and controller.ph_error == 10
+}
+
+test "stale minutes add nothing to the accumulated error, however many there are" {
+  stale = each(0, 5, 600, 5000)
+  expect first_pulse([(slightly_weak, 100), (none, stale), (slightly_weak, 1000)])
+    == (240 + stale, nutrient(5))
+}
