@@ -63,7 +63,7 @@ fn compare(options: Options, print: fn([u8]) fails io.Error) {
 
   timetable = Schedule { outages: options.outages, extra_top_ups: options.top_ups }
   var kept = Rig.new(setup, takeover: none), changed = Rig.new(setup, options.takeover)
-  var timeline = Report.new(options.takeover, options.interval)
+  var timeline = Report.new(options.takeover, options.interval, setup.limits)
 
   print(report.heading)
   for minute in 0..options.minutes() {

@@ -31,7 +31,19 @@ test "the timeline has each differing pulse, each event and the regular readings
          480   1 08:00  1200  4.11  -                 1219  4.11  -                 top-up 3.36 L
          720   1 12:00  1157  4.25  -                 1176  4.25  -
 
+      day 1, old: nutrient 30 of 35 mL, acid 0 of 150 mL, EC 1101 to 1220, pH 3.99 to 4.40
+      day 1, new: nutrient 35 of 35 mL, acid 0 of 150 mL, EC 1101 to 1240, pH 3.99 to 4.40
+
+
     """
+}
+
+test "each day's totals start afresh" {
+  expect run("--takeover 0 --days 2 --outage 1440-9999") == 0
+  expect Stdout.out.ends_with(
+    "  day 2, old: nutrient 0 of 200 mL, acid 0 of 150 mL, no readings\n"
+      + "  day 2, new: nutrient 0 of 200 mL, acid 0 of 150 mL, no readings\n\n"
+  )
 }
 
 test "a bad option is refused, and nothing runs" {

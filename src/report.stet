@@ -1,5 +1,5 @@
 // Lays out the two versions side by side, as a timeline that's written as the run goes.
-import ./measures { Minute, Pulse, Reading, day_of, minutes_per_day }
+import ./measures { Amounts, Minute, Pulse, Reading, day_of, minutes_per_day }
 import ./rig { Step }
 
 // One minute in both versions: the tank that keeps the old controller, and the one that changes.
@@ -7,10 +7,32 @@ pub data Row { minute: Minute, kept: Step, changed: Step }
 
 fn Row.differs(self) -> Bool { @kept.ran != @changed.wanted }
 
-pub type Report { takeover: Minute, interval: Interval, was_stale: Bool = false }
+// The lowest and highest of a day's readings.
+data Range { low: Reading, high: Reading }
+
+fn widened(range: Range?, reading: Reading?) -> Range? {
+  fresh = reading else return range
+  Range { low, high } = range else return Range { low: fresh, high: fresh }
+  Range {
+    low: Reading { ec: min(low.ec, fresh.ec), ph: min(low.ph, fresh.ph) },
+    high: Reading { ec: max(high.ec, fresh.ec), ph: max(high.ph, fresh.ph) },
+  }
+}
+
+pub type Report {
+  takeover: Minute,
+  interval: Interval,
+  limits: Amounts,
+  was_stale: Bool = false,
+  kept_range: Range? = none,
+  changed_range: Range? = none,
+}
+
 pub type Interval = Int where it >= 1
 
-pub fn Report.new(takeover: Minute, interval: Interval) -> Report { Report { takeover, interval } }
+pub fn Report.new(takeover: Minute, interval: Interval, limits: Amounts) -> Report {
+  Report { takeover, interval, limits }
+}
 
 pub const heading = """
   * marks pulses that differ. A pulse in brackets is a shadow, and didn't run.
@@ -22,8 +44,20 @@ pub const heading = """
 
 // Takes each minute in turn, and returns the lines to print for it, if any.
 pub fn Report.add(edit self, row: Row) -> Text {
-  notes = @notes(row)
+  line = @line(row)
   @was_stale = row.changed.reading is none
+  @kept_range = widened(@kept_range, row.kept.reading)
+  @changed_range = widened(@changed_range, row.changed.reading)
+  if (row.minute + 1) % minutes_per_day != 0 { return line }
+
+  day = day_of(row.minute) + 1
+  kept = totals(row.kept.used_today, @limits, @kept_range.take())
+  changed = totals(row.changed.used_today, @limits, @changed_range.take())
+  "{line}\n  day {day}, old: {kept}\n  day {day}, new: {changed}\n\n"
+}
+
+fn Report.line(self, row: Row) -> Text {
+  notes = @notes(row)
   if not row.differs() and notes.is_empty() and row.minute % @interval != 0 { return "" }
 
   mark = if row.differs() { "*" } else { " " }
@@ -69,4 +103,10 @@ fn side(reading: Reading?, pulse: Pulse?, is_shadow: Bool) -> Text {
   }
 
   "{levels}  {action.pad_end(16)}"
+}
+
+fn totals(used: Amounts, limits: Amounts, range: Range?) -> Text {
+  pumped = "nutrient {used.nutrient} of {limits.nutrient} mL, acid {used.acid} of {limits.acid} mL"
+  Range { low, high } = range else return "{pumped}, no readings"
+  "{pumped}, EC {low.ec} to {high.ec}, pH {low.ph} to {high.ph}"
 }
