@@ -1,3 +1,5 @@
+import ./schedule { Outage, Schedule }
+
 const weak_tank = Setup {
   start: Reading { ec: 1100, ph: 6.50 },
   target: Reading { ec: 1400, ph: 5.90 },
@@ -87,4 +89,79 @@ test "a day's top-up hardly moves the EC, even if the takeover comes just after 
 
   // With no dose, it would fall by 120.
   expect rig.run_for(120).all(step => step.reading is some(now) and 1360 <= now.ec <= 1430)
+}
+
+// Some minutes in which the sensors are on or off throughout, and which may begin with a top-up.
+data Spell { minutes: SpellMinutes, is_stale: Bool, has_top_up: Bool }
+type SpellMinutes = Int where 1 <= it <= 60
+type Spells = List<Spell> where it.size <= 12
+
+// Checks a run by the spec's words alone, without the pumps' log.
+fn expect_rules_hold(first_minute: Int, steps: [Step], limits: Amounts) {
+  var pulses = List<(Int, Pulse)>()
+  for index, step in steps {
+    minute = first_minute + index
+    if step.ran is some(pulse) {
+      expect step.reading is not none
+      expect pulses.all(((earlier, other)) => other.pump == pulse.pump or minute - earlier >= 20)
+      pulses.push((minute, pulse))
+    }
+
+    var nutrient = 0, acid = 0
+    for (earlier, pulse) in pulses {
+      if earlier / 1440 != minute / 1440 { continue }
+      if pulse.pump == :nutrient { nutrient += pulse.ml } else { acid += pulse.ml }
+    }
+
+    expect step.used_today == Amounts { nutrient, acid }
+    expect nutrient <= limits.nutrient and acid <= limits.acid
+  }
+}
+
+test "the rules hold around midnight, whenever the takeover, the outages and the top-ups come" (
+  start: Reading,
+  target: Reading,
+  nutrient: u8,
+  acid: u8,
+  takeover: u8,
+  spells: Spells,
+) {
+  limits = Amounts { nutrient, acid }
+  var rig = Rig.new(Setup { start, target, limits }, 1380 + Int(takeover))
+
+  // Skip to 23:00, so that the first doses come near midnight.
+  for _ in 0..1380 {
+    rig.tank.pass_minute()
+    rig.pumps.pass_minute()
+  }
+
+  var steps = List<Step>()
+  for spell in spells {
+    steps.push(rig.step(Events { is_stale: spell.is_stale, is_top_up: spell.has_top_up }))
+    steps += rig.run_for(spell.minutes - 1, Events { is_stale: spell.is_stale })
+  }
+
+  steps += rig.run_for(120)
+  expect_rules_hold(1380, steps, limits)
+}
+
+test "after an outage of any length, a full tank comes back to the target and no further" {
+  from = each(12, 300)
+  to = from + each(30, 600, 3000)
+  timetable = Schedule { outages: [Outage { from, to }], extra_top_ups: [to - 30] }
+  var rig = Rig.new(weak_tank, each(0, 30))
+  for minute in 0..to { _ = rig.step(timetable.events(minute)) }
+  steps = rig.run_for(180)
+  expect 1380 <= highest_ec(steps) <= 1420
+  expect steps.all(step => step.reading is some(now) and now.ph >= 5.85)
+}
+
+test "a low tank overshoots a little after an outage, but no more than with no history at all" {
+  // An hour before its top-up the tank is a tenth empty, so doses are stronger than they're sized
+  // for.
+  timetable = Schedule { outages: [Outage { from: 12, to: 3300 }] }
+  var rig = Rig.new(weak_tank, 0)
+  for minute in 0..3300 { _ = rig.step(timetable.events(minute)) }
+  if each(false, true) { rig.new_controller = Controller.new(weak_tank.target) }
+  expect highest_ec(rig.run_for(60)) == 1422
 }
