@@ -68,6 +68,16 @@ pub fn Rig.step(edit self, events: Events) -> Step {
   // **Stale.** No pump runs without a sample from this minute.
   claim if events.is_stale { @pumps.doses == old @pumps.doses }
 
+  // The new controller is asked once a minute, and is told when the reading is stale.
+  claim before Controller.decide(_, seen, reading, _) {
+    seen.doses == old @pumps.doses and (reading is none) == events.is_stale
+  }
+
+  claim Controller.decide.calls.size == 1
+  claim if succeeds {
+    last Controller.decide returned decided and result.wanted == decided
+  }
+
   // **One in charge.** Only the old controller's pulses run before the takeover, and only the new
   // one's from that minute on. The new one's are never refused.
   claim if @takeover is some(minute) and old @pumps.now >= minute {
