@@ -19,3 +19,21 @@
 5. The new controller never forgets a dose that's still mixing, even one that the old controller gave.
 6. Only one controller runs the pumps at a time. A shadow pulse never reaches the tank, and never
    counts toward a limit.
+
+## Other rules
+- Both controllers decide in minutes that divide by five, so after a takeover at minute 31 the new
+  one's first pulse can come at 35.
+- If both pumps are needed and may run, the nutrient goes first.
+- The new controller's pulses are at most 30 mL of nutrient or 15 mL of acid, and it cuts one to
+  what's left of the day's limit. The old one skips a pulse that doesn't fit whole.
+- Neither controller can lower the EC or raise the pH. A surplus is left to the plants and top-ups.
+- The new controller sizes doses for a full tank. Just before the daily top-up they're about a tenth
+  stronger than it expects.
+- Error that accumulated before an outage is kept. Error also accumulates in the shadow.
+- After a missed sample the smoothing starts again, and the new controller stops dosing ahead for
+  any top-up so far. It makes up for that water as the probes show it.
+- A top-up always fills the tank to 100 L, and only the new controller is told of it.
+- `--outage 600-660` is stale from minute 600 to 659, for both probes. It may run past the last day,
+  but a takeover, top-up or outage that begins after the run is refused.
+- The probes' noise is the same in both tanks and in every run, so the same options print the same
+  output.
