@@ -47,7 +47,12 @@ pub type Controller {
 }
   claim 0 <= @ec_error <= 12 * trim_minutes and 0 <= @ph_error <= 3 * trim_minutes
 
-pub fn Controller.new(target: Reading) -> Controller { Controller { target } }
+pub fn Controller.new(target: Reading) -> Controller {
+  claim result.target == target and result.top_ups.is_empty()
+  claim result.ec_error == 0 and result.ph_error == 0
+
+  Controller { target }
+}
 
 // Call this once a minute, with none for a stale reading, and the water added in that minute.
 pub fn Controller.decide(edit self, pumps: Pumps, reading: Reading?, water_ml: WaterMl) -> Pulse? {
@@ -61,6 +66,12 @@ pub fn Controller.decide(edit self, pumps: Pumps, reading: Reading?, water_ml: W
 
   // Nor does the first fresh minute stand in for the stale ones.
   claim (@ec_error - old @ec_error).abs() <= 40 and (@ph_error - old @ph_error).abs() <= 10
+
+  // **No top-up forgotten.** While the readings are fresh, each is kept for 24 minutes.
+  claim if reading is not none {
+    kept = (old @top_ups).filter(top_up => pumps.now - top_up.minute < 24)
+    @top_ups == if water_ml > 0 { kept + [TopUp { minute: pumps.now, ml: water_ml }] } else { kept }
+  }
 
   // **No overdose.** Whatever has accumulated, and unless there's fresh water to make up for, a
   // pulse and the doses that are still mixing go at most 12 µS/cm or 0.03 pH past the target.

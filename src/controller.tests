@@ -59,6 +59,15 @@ test "a top-up is made up for before it shows, and only until it shows" {
   expect controller.top_ups.is_empty()
 }
 
+test "top-ups that overlap are each made up for, by their own age" {
+  // Fresh water is 1200 weaker than this tank, so each litre that's unseen calls for 3 mL.
+  var controller = Controller.new(target)
+  expect controller.decide(pumps_at(0, []), target, 4000) == nutrient(12)
+  expect controller.decide(pumps_at(10, []), target, 2500) == nutrient(18)  // 3.5 L and 2.5 L
+  expect controller.decide(pumps_at(20, []), target, 0) == nutrient(9)      // 1 L and 2.2 L
+  expect controller.decide(pumps_at(25, []), target, 1000) == nutrient(7)   // 1.4 L and 1 L
+}
+
 test "a top-up isn't owed after a stale reading" {
   var controller = Controller.new(target)
   _ = controller.decide(pumps_at(1, []), target, 5000)

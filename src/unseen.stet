@@ -44,5 +44,12 @@ pub fn TopUp.is_seen(self, now: Minute) -> Bool { now - @minute >= unseen_minute
 
 // Returns how many mL of these top-ups haven't shown yet.
 pub fn water_ml(top_ups: [TopUp], now: Minute) -> Int {
+  // Each top-up counts once, by its age.
+  claim result == water_sixteenths(top_ups, now) / 16
+
   top_ups.sum(top_up => top_up.ml * unseen_share(now - top_up.minute)) / fade_minutes
+}
+
+pub spec fn water_sixteenths(top_ups: [TopUp], now: Int) -> Int {
+  top_ups.sum(top_up => top_up.ml * max(0, min(16, top_up.minute + 24 - now)))
 }
