@@ -73,22 +73,39 @@ pub fn Controller.decide(edit self, pumps: Pumps, reading: Reading?, water_ml: W
     @top_ups == if water_ml > 0 { kept + [TopUp { minute: pumps.now, ml: water_ml }] } else { kept }
   }
 
-  // **No overdose.** Whatever has accumulated, and unless there's fresh water to make up for, a
-  // pulse and the doses that are still mixing go at most 12 µS/cm or 0.03 pH past the target.
-  claim if result is some(pulse) and reading is some(seen) and @top_ups.is_empty() {
+  // **No overdose.** Whatever has accumulated, a pulse goes at most 12 µS/cm or 0.03 pH past the
+  // target, once the doses and the fresh water have mixed in.
+  claim if result is some(pulse) and reading is some(seen) {
+    short = @steps_short(pulse.pump, pumps, seen)
     match pulse.pump {
-      :nutrient => seen.ec + unseen.dose_steps(pumps, :nutrient) + 4 * pulse.ml <= @target.ec + 12
-      :acid => seen.ph.units - unseen.dose_steps(pumps, :acid) - pulse.ml >= @target.ph.units - 3
+      :nutrient => 4 * pulse.ml <= short + 12 and pulse.ml <= 30
+      :acid => pulse.ml <= short + 3 and pulse.ml <= 15
     }
   }
 
-  // **No neglect.** A clear shortfall gets a pulse at the next check, if its pump may run.
-  claim if reading is some(seen) and pumps.now % 5 == 0 and @top_ups.is_empty() {
-    lacks_nutrient = seen.ec + unseen.dose_steps(pumps, :nutrient) <= @target.ec - 20
-    lacks_acid = seen.ph.units - unseen.dose_steps(pumps, :acid) >= @target.ph.units + 5
-    if (lacks_nutrient and pumps.allowance(:nutrient) > 0)
-        or (lacks_acid and pumps.allowance(:acid) > 0) {
-      result is not none
+  // **No neglect.** A clear shortfall is made up at the next check, as far as one pulse and its
+  // pump's allowance can. The acid only gives way to the nutrient.
+  claim if reading is some(seen) and pumps.now % 5 == 0 {
+    short = @steps_short(:nutrient, pumps, seen)
+    due = min(short / 4, min(30, pumps.allowance(:nutrient)))
+    if short >= 20 and due > 0 {
+      result is some(pulse) and pulse.pump == :nutrient and pulse.ml >= due
+    }
+  }
+
+  claim if reading is some(seen) and pumps.now % 5 == 0 {
+    short = @steps_short(:acid, pumps, seen)
+    due = min(short, min(15, pumps.allowance(:acid)))
+    if short >= 5 and due > 0 {
+      result is some(pulse) and (pulse.pump == :nutrient or pulse.ml >= due)
+    }
+  }
+
+  // Nothing is added to a tank that has enough already, unless fresh water is on its way.
+  claim if result is some(pulse) and reading is some(seen) {
+    @top_ups.any(top_up => pumps.now - top_up.minute < 24) or match pulse.pump {
+      :nutrient => seen.ec < @target.ec
+      :acid => seen.ph > @target.ph
     }
   }
 
@@ -115,8 +132,27 @@ pub fn Controller.decide(edit self, pumps: Pumps, reading: Reading?, water_ml: W
     else pulse_for(:acid, ph_shortfall + @ph_error / trim_minutes, pumps)
 }
 
+// The estimate that the claims judge a pulse by. It has its own numbers and shares no code with
+// `shortfall`, so that one slip can't change both.
+spec fn Controller.steps_short(self, pump: Pump, pumps: Pumps, seen: Reading) -> Int {
+  water_ml = unseen.water_sixteenths(@top_ups, pumps.now) / 16
+  dosed = unseen.sixteenths(pumps.doses, pump, pumps.now)
+  match pump {
+    :nutrient => {
+      expected = seen.ec - (seen.ec - 200) * water_ml / 100_000 + (4 * dosed + 15) / 16
+      @target.ec - expected
+    }
+    :acid => {
+      expected = seen.ph.units + (740 - seen.ph.units) * water_ml / 100_000 - (dosed + 15) / 16
+      expected - @target.ph.units
+    }
+  }
+}
+
 // Returns how many steps short of the target the reading will be once everything has mixed in.
 fn Controller.shortfall(self, pump: Pump, pumps: Pumps, reading: Reading) -> Int {
+  claim result == @steps_short(pump, pumps, reading)
+
   water_ml = unseen.water_ml(@top_ups, pumps.now)
   dilution = steps_between(pump, fresh_water, reading) * water_ml / tank_ml
   steps_between(pump, reading, @target) + dilution - unseen.dose_steps(pumps, pump)
