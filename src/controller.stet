@@ -67,6 +67,19 @@ pub fn Controller.decide(edit self, pumps: Pumps, reading: Reading?, water_ml: W
   // Nor does the first fresh minute stand in for the stale ones.
   claim (@ec_error - old @ec_error).abs() <= 40 and (@ph_error - old @ph_error).abs() <= 10
 
+  // **Accumulated error.** A small shortfall adds to it, and a small surplus pays it off.
+  claim if reading is some(seen) {
+    short = @steps_short(:nutrient, pumps, seen)
+    added = if -40 <= short <= 40 { short } else { 0 }
+    @ec_error == max(0, min(old @ec_error + added, 12 * 240))
+  }
+
+  claim if reading is some(seen) {
+    short = @steps_short(:acid, pumps, seen)
+    added = if -10 <= short <= 10 { short } else { 0 }
+    @ph_error == max(0, min(old @ph_error + added, 3 * 240))
+  }
+
   // **No top-up forgotten.** While the readings are fresh, each is kept for 24 minutes.
   claim if reading is not none {
     kept = (old @top_ups).filter(top_up => pumps.now - top_up.minute < 24)

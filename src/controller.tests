@@ -103,6 +103,27 @@ test "a surplus pays off accumulated error, but isn't saved up" {
   expect first_pulse([(strong, 1000), (slightly_weak, 1000)]) == (1240, nutrient(5))
 }
 
+test "a pH below the target pays off the acid's error in the same way" {
+  high = Reading { ec: 1400, ph: 5.93 }
+  low = Reading { ec: 1400, ph: 5.87 }
+  expect first_pulse([(high, 100), (low, 50), (high, 1000)]) == (260, acid(5))
+  expect first_pulse([(low, 1000), (high, 1000)]) == (1160, acid(5))
+}
+
+test "noise on both sides of the target never adds up to a dose" {
+  weak = Reading { ec: 1388, ph: 5.93 }
+  strong = Reading { ec: 1412, ph: 5.87 }
+  spells = List.filled_by(1000, index => (some(if index % 2 == 0 { weak } else { strong }), 5))
+  expect first_pulse(spells) is none
+}
+
+test "accumulated error adds at most 12 µS/cm or 0.03 pH to a pulse" {
+  expect first_pulse([(Reading { ec: 1393, ph: 5.90 }, 5000), (Reading { ec: 1392, ph: 5.90 }, 1)])
+    == (5000, nutrient(5))
+  expect first_pulse([(Reading { ec: 1400, ph: 5.91 }, 5000), (Reading { ec: 1400, ph: 5.92 }, 1)])
+    == (5000, acid(5))
+}
+
 test "a large shortfall doesn't accumulate" {
   var controller = Controller.new(target)
   _ = controller.decide(pumps_at(1, []), Reading { ec: 1359, ph: 6.01 }, 0)
