@@ -41,6 +41,8 @@ pub type Rig {
 pub fn Rig.new(setup: Setup, takeover: Minute?) -> Rig {
   claim result.pumps.limits == setup.limits and result.pumps.doses.is_empty()
   claim result.pumps.now == 0 and result.takeover == takeover
+  claim identical(result.new_controller, Controller.new(setup.target))
+  claim Legacy.start(setup.target, setup.limits) called
 
   Rig {
     pumps: Pumps.new(setup.limits),
@@ -63,20 +65,50 @@ pub fn Rig.step(edit self, events: Events) -> Step {
   }
 
   claim @pumps.limits == old @pumps.limits and @takeover == old @takeover
-  claim if succeeds { @pumps.now == old @pumps.now + 1 }
+  claim if succeeds {
+    @pumps.now == old @pumps.now + 1 and Tank.pass_minute.calls.size == 1
+  }
 
   // **Stale.** No pump runs without a sample from this minute.
   claim if events.is_stale { @pumps.doses == old @pumps.doses }
 
-  // The new controller is asked once a minute, and is told when the reading is stale.
-  claim before Controller.decide(_, seen, reading, _) {
-    seen.doses == old @pumps.doses and (reading is none) == events.is_stale
+  // **Told everything.** In the shadow as in charge, the new controller is asked once a minute. It
+  // gets the real pumps, this minute's sample as the C code smoothed it, and all the fresh water.
+  claim before Controller.decide(_, seen, _, _) { identical(seen, old @pumps) }
+  claim before Controller.decide(_, _, reading, _) {
+    if events.is_stale {
+      reading is none
+    } else {
+      last Legacy.smooth returned smoothed and reading == smoothed
+    }
   }
 
+  claim before Controller.decide(_, _, _, water_ml) {
+    if events.is_top_up {
+      last Tank.top_up returned added and water_ml == added
+    } else {
+      water_ml == 0
+    }
+  }
+
+  claim before Legacy.smooth(_, minute, sample) {
+    minute == old @pumps.now
+      and not events.is_stale
+      and last Tank.sample returned probed
+      and sample == probed
+  }
+
+  claim Tank.top_up.calls.size == if events.is_top_up { 1 } else { 0 }
   claim Controller.decide.calls.size == 1
   claim if succeeds {
     last Controller.decide returned decided and result.wanted == decided
   }
+
+  // **Nothing reset.** Only its own decisions change what the new controller remembers, and the
+  // smoothing isn't replaced, not even at the takeover.
+  claim before Controller.decide(asked, _, _, _) { identical(asked, old @new_controller) }
+  claim every Controller.decide(asked, _, _, _) returned _ { identical(asked, @new_controller) }
+  claim Legacy.new never called
 
   // **One in charge.** Only the old controller's pulses run before the takeover, and only the new
   // one's from that minute on. The new one's are never refused.

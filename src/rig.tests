@@ -82,6 +82,14 @@ test "the smoothing goes on after the takeover, and the old decisions don't" {
     == Legacy.smooth.calls.filter_map(call => call.result)
 }
 
+test "the takeover doesn't start the smoothing again" {
+  // No dose shows for 5 minutes, so until then it makes no difference who's in charge.
+  minute = each(10, 31)
+  var kept = Rig.new(weak_tank, none), changed = Rig.new(weak_tank, minute)
+  expect kept.run_for(minute + 6).map(step => step.reading)
+    == changed.run_for(minute + 6).map(step => step.reading)
+}
+
 test "a day's top-up hardly moves the EC, even if the takeover comes just after it" {
   var rig = Rig.new(Setup { ..weak_tank, start: weak_tank.target }, each(0, 1441))
   _ = rig.run_for(1440)
@@ -89,6 +97,18 @@ test "a day's top-up hardly moves the EC, even if the takeover comes just after 
 
   // With no dose, it would fall by 120.
   expect rig.run_for(120).all(step => step.reading is some(now) and 1360 <= now.ec <= 1430)
+}
+
+test "water that was added in the shadow is made up for at the takeover" {
+  // The old controller gives nothing here, since the reading hasn't sunk to its target yet.
+  target = Reading { ec: 1300, ph: 7.00 }
+  var rig = Rig.new(Setup { ..weak_tank, start: Reading { ec: 1400, ph: 5.90 }, target }, 1445)
+  _ = rig.run_for(1445 - each(0..=5))
+  steps = rig.run_for(1, Events { is_top_up: true }) + rig.run_for(1446 - rig.pumps.now)
+
+  // The EC is near 1327, and 10 L of water will take 113 from it.
+  expect rig.pumps.doses.size == 1
+  expect steps.last()?.ran is some(pulse) and pulse.pump == :nutrient and 20 <= pulse.ml <= 22
 }
 
 // Some minutes in which the sensors are on or off throughout, and which may begin with a top-up.
