@@ -3,9 +3,15 @@
 import cli
 import io
 import ./measures { Amounts, Ec, Minute, Ph, Reading, minutes_per_day }
+import ./pumps { Pumps }
 import ./report { Interval, Report, Row }
 import ./rig { Rig, Setup }
 import ./schedule { Outage, Schedule }
+import ./tank { Tank }
+
+// Every dose goes through the one function that checks it, logs it and pours it.
+claim never uses Tank.pour except [Rig.step]
+claim never uses Pumps.run except [Rig.step]
 
 type Days = u32 where it >= 1
 
@@ -55,6 +61,24 @@ fn read_options() -> Options {
 }
 
 fn compare(options: Options, print: fn([u8]) fails io.Error) {
+  // The rules are kept for the limits, the targets and the takeover that the grower gave.
+  claim before Rig.new(setup, takeover) {
+    setup.limits == Amounts { nutrient: options.nutrient_limit, acid: options.acid_limit }
+      and setup.target == Reading { ec: options.target_ec, ph: options.target_ph }
+      and (takeover is none or takeover == options.takeover)
+  }
+
+  // A rig is never replaced, which would start its daily counts again.
+  claim Rig.new.calls.size == 2
+
+  // By each rig's own clock, the stale minutes are just those of the outages, and the top-ups come
+  // at 08:00 and when the grower said.
+  claim before Rig.step(stepped, events) {
+    now = stepped.pumps.now
+    events.is_stale == options.outages.any(outage => outage.from <= now < outage.to)
+      and events.is_top_up == (now % 1440 == 480 or options.top_ups.has(now))
+  }
+
   setup = Setup {
     start: Reading { ec: options.start_ec, ph: options.start_ph },
     target: Reading { ec: options.target_ec, ph: options.target_ph },
@@ -67,6 +91,8 @@ fn compare(options: Options, print: fn([u8]) fails io.Error) {
 
   print(report.heading)
   for minute in 0..options.minutes() {
+    invariant kept.pumps.now == minute and changed.pumps.now == minute
+
     events = timetable.events(minute)
     print(timeline.add(Row { minute, kept: kept.step(events), changed: changed.step(events) }))
   }

@@ -27,12 +27,13 @@ pub type Pumps {
   claim @used_today.nutrient == given_on(@doses, day_of(@now), :nutrient)
   claim @used_today.acid == given_on(@doses, day_of(@now), :acid)
 
-  // **Kept apart.** Doses from different pumps are at least a mixing period apart.
+  // **Kept apart.** Doses from different pumps are at least a mixing period apart. The claim has
+  // its own number, so that shortening the constant breaks it.
   claim every i in 0..@doses.size {
     every j in i + 1..@doses.size {
       @doses[i].minute <= @doses[j].minute
         and (@doses[i].pulse.pump == @doses[j].pulse.pump
-          or @doses[j].minute - @doses[i].minute >= mixing_minutes)
+          or @doses[j].minute - @doses[i].minute >= 20)
     }
   }
 

@@ -1,8 +1,8 @@
 // One tank with its pumps, its probes and both controllers, run a minute at a time.
 import ./controller { Controller }
 import ./legacy { Legacy, OldController, Smoother }
-import ./measures { Amounts, Minute, Pulse, Reading, WaterMl }
-import ./pumps { Dose, Pumps }
+import ./measures { Amounts, Minute, Pulse, Reading, WaterMl, day_of }
+import ./pumps { Dose, Pumps, given_on }
 import ./tank { Tank }
 
 pub data Setup { start: Reading, target: Reading, limits: Amounts }
@@ -67,6 +67,13 @@ pub fn Rig.step(edit self, events: Events) -> Step {
   claim @pumps.limits == old @pumps.limits and @takeover == old @takeover
   claim if succeeds {
     @pumps.now == old @pumps.now + 1 and Tank.pass_minute.calls.size == 1
+  }
+
+  // The totals that are reported are those of the log.
+  claim if succeeds {
+    day = day_of(old @pumps.now)
+    result.used_today.nutrient == given_on(@pumps.doses, day, :nutrient)
+      and result.used_today.acid == given_on(@pumps.doses, day, :acid)
   }
 
   // **Stale.** No pump runs without a sample from this minute.
