@@ -1,3 +1,4 @@
+import ./measures { Ph }
 import ./schedule { Outage, Schedule }
 
 const weak_tank = Setup {
@@ -116,6 +117,16 @@ data Spell { minutes: SpellMinutes, is_stale: Bool, has_top_up: Bool }
 type SpellMinutes = Int where 1 <= it <= 60
 type Spells = List<Spell> where it.size <= 12
 
+fn Rig.run_spells(edit self, spells: [Spell]) -> List<Step> {
+  var steps = List<Step>()
+  for spell in spells {
+    steps.push(@step(Events { is_stale: spell.is_stale, is_top_up: spell.has_top_up }))
+    steps += @run_for(spell.minutes - 1, Events { is_stale: spell.is_stale })
+  }
+
+  steps
+}
+
 // Checks a run by the spec's words alone, without the pumps' log.
 fn expect_rules_hold(first_minute: Int, steps: [Step], limits: Amounts) {
   var pulses = List<(Int, Pulse)>()
@@ -155,14 +166,40 @@ test "the rules hold around midnight, whenever the takeover, the outages and the
     rig.pumps.pass_minute()
   }
 
-  var steps = List<Step>()
-  for spell in spells {
-    steps.push(rig.step(Events { is_stale: spell.is_stale, is_top_up: spell.has_top_up }))
-    steps += rig.run_for(spell.minutes - 1, Events { is_stale: spell.is_stale })
+  steps = rig.run_spells(spells) + rig.run_for(120)
+  expect_rules_hold(1380, steps, limits)
+}
+
+type DrunkMinutes = Int where 0 <= it <= 1440
+type ShadowMinutes = Int where 0 <= it <= 20
+type WeakEc = Int where 200 <= it <= 1150
+type HighPh = Ph where 5.90 <= it <= 7.40
+
+// This judges the new controller by the tank, and not by its own estimate as the claims do.
+test "whatever the outages and top-ups, the tank ends near the target and never goes far past it" (
+  ec: WeakEc,
+  ph: HighPh,
+  drunk: DrunkMinutes,
+  shadow: ShadowMinutes,
+  spells: Spells,
+) {
+  // The tank is too weak for the old controller to overshoot in its few minutes.
+  limits = Amounts { nutrient: 1000, acid: 1000 }
+  var rig = Rig.new(Setup { ..weak_tank, start: Reading { ec, ph }, limits }, drunk + shadow)
+  for _ in 0..drunk {
+    rig.tank.pass_minute()
+    rig.pumps.pass_minute()
   }
 
-  steps += rig.run_for(120)
-  expect_rules_hold(1380, steps, limits)
+  steps = rig.run_for(1, Events { is_top_up: true }) + rig.run_spells(spells) + rig.run_for(240)
+  readings = steps.filter_map(step => step.reading)
+
+  // Accumulated error allows 12 µS/cm or 0.03 pH, and noise can add 8 or 0.02 twice: when a dose is
+  // sized, and when it's read. A quarter more is left for what the estimate gets wrong.
+  expect readings.all(reading => reading.ec <= 1435 and reading.ph >= 5.81)
+
+  // A shortfall of 20 µS/cm or 0.05 pH is left alone, and noise can add to that.
+  expect readings.last() is some(last) and last.ec >= 1372 and last.ph <= 5.97
 }
 
 test "after an outage of any length, a full tank comes back to the target and no further" {
