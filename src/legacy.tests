@@ -70,3 +70,60 @@ test "the old controller keeps to its limits each day, and waits between the pum
     (1470, nutrient),
   ]
 }
+
+// The old controller's rules, worked out from the list of its pulses so far.
+fn plain_pulse(given: [(Int, Pulse)], limits: Amounts, minute: Int, reading: Reading?) -> Pulse? {
+  seen = try reading
+  if minute % 5 != 0 { return none }
+
+  for (pulse, is_needed, limit) in [
+    (nutrient, seen.ec < 1390, limits.nutrient),
+    (acid, seen.ph > 5.93, limits.acid),
+  ] {
+    today = given.count(((at, other)) => other == pulse and at / 1440 == minute / 1440)
+    must_wait = given.any(((at, other)) => other != pulse and minute - at < 20)
+    if is_needed and not must_wait and (today + 1) * pulse.ml <= limit { return pulse }
+  }
+
+  none
+}
+
+table Sight | reading: Reading? {
+  stale     | none
+  on_target | target
+  weak      | Reading { ec: 1389, ph: 5.93 }
+  alkaline  | Reading { ec: 1390, ph: 5.94 }
+  both      | low
+}
+
+type Spells = List<(Sight, u8)> where it.size <= 12
+
+test "the old controller agrees with a plain version around midnight" (
+  nutrient_limit: u8,
+  acid_limit: u8,
+  spells: Spells,
+) {
+  limits = Amounts { nutrient: nutrient_limit, acid: acid_limit }
+  var controller = OldController.start(target, limits), given = List<(Int, Pulse)>(), minute = 1380
+  for (sight, minutes) in spells {
+    for _ in 0..minutes {
+      pulse = controller.decide(minute, sight.reading)
+      expect pulse == plain_pulse(given, limits, minute, sight.reading)
+      if pulse is some(ran) { given.push((minute, ran)) }
+      minute += 1
+    }
+  }
+}
+
+test "the old controller's counts start again even if it's stale at midnight" {
+  var controller = old_controller()
+  expect [1425, 1430, 1435].map(minute => controller.decide(minute, low))
+    == [nutrient, nutrient, none]
+  for minute in 1436..1445 { _ = controller.decide(minute, none) }
+  expect controller.decide(1445, low) == nutrient
+}
+
+test "a limit that needs more than 32 bits reaches the C code whole" {
+  var controller = OldController.start(target, Amounts { nutrient: 1 << 32, acid: 1 << 32 })
+  expect controller.decide(0, low) == nutrient and controller.decide(20, high) == acid
+}

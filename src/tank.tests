@@ -37,6 +37,16 @@ test "a top-up fills the tank, and moves it toward fresh water as it mixes" {
   expect mixed.ec.round() == 1218.0 and mixed.ph.to_fixed(2) == "6.31"
 }
 
+test "a top-up doesn't wash out a dose that's still mixing" {
+  var plain = after(full_tank(), 1440), dosed = after(full_tank(), 1440)
+  dosed.pour(Pulse { pump: :nutrient, ml: 15 })
+  _ = plain.top_up()
+  _ = dosed.top_up()
+
+  // That's the 60 that it adds to a full tank, less what the water dilutes as they mix together.
+  expect (after(dosed, 20).ec - after(plain, 20).ec).round() == 57.0
+}
+
 test "a sample is close to the truth, even at the ends of the probes' ranges" (
   start: Reading,
   minute: Minute,
