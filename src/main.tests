@@ -46,6 +46,30 @@ test "each day's totals start afresh" {
   )
 }
 
+test "both controllers work from the start and the target that were given" {
+  // By the default targets, this tank would need nothing.
+  tank = "--start-ec 1800 --start-ph 5.50"
+  (targets, row) = each(
+    ("--target-ec 1862", "1802  5.51  nutrient 10 mL    1802  5.51  nutrient 15 mL    takeover"),
+    ("--target-ph 5.42", "1802  5.51  acid 5 mL         1802  5.51  acid 9 mL         takeover"),
+  )
+  expect run("--takeover 0 {tank} {targets}") == 0
+  expect Stdout.out.contains("*      0   1 00:00  {row}\n")
+}
+
+test "every extra top-up is poured, even in an outage" {
+  // The plants drink 7 mL a minute.
+  expect run("--takeover 0 --top-up 700 --top-up 100 --outage 650-750") == 0
+  expect Stdout.out.utf8_lossy().lines().filter_map(line => line.cut_text("top-up ").1)
+    == ["0.70 L", "2.66 L", "1.54 L"]
+}
+
+test "output that's lost is an error" {
+  Stdout.lost = true
+  expect run("--takeover 0") == 1
+  expect Log.lines.any(line => line.starts_with("doser: the output is incomplete"))
+}
+
 test "a bad option is refused, and nothing runs" {
   (arguments, complaint) = each(
     ("", "--takeover is needed"),
