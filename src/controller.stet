@@ -58,10 +58,7 @@ pub fn Controller.new(target: Reading) -> Controller {
 pub fn Controller.decide(edit self, pumps: Pumps, reading: Reading?, water_ml: WaterMl) -> Pulse? {
   // **No catch-up.** A stale minute gives no pulse, and leaves none owed for later.
   claim if reading is none {
-    result is none
-      and @top_ups.is_empty()
-      and @ec_error == old @ec_error
-      and @ph_error == old @ph_error
+    result is none and identical(self, Controller { ..old self, top_ups: [] })
   }
 
   // Nor does the first fresh minute stand in for the stale ones.
