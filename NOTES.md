@@ -17,6 +17,7 @@
 3. No pump runs while the reading is stale.
 4. No catch-up dose builds up while the reading is stale.
 5. The new controller never forgets a dose that's still mixing, even one that the old controller gave.
+   While the readings stay fresh, the same goes for a top-up, even one from before the takeover.
 6. Only one controller runs the pumps at a time. A shadow pulse never reaches the tank, and never
    counts toward a limit.
 
@@ -29,6 +30,8 @@
 - Neither controller can lower the EC or raise the pH. A surplus is left to the plants and top-ups.
 - The new controller sizes doses for a full tank. Just before the daily top-up they're about a tenth
   stronger than it expects.
+- Error accumulates only while a level is within 40 µS/cm or 0.10 pH of its target, once what's
+  mixing is allowed for. A surplus pays it off, but isn't saved up.
 - Error that accumulated before an outage is kept. Error also accumulates in the shadow.
 - After a missed sample the smoothing starts again, and the new controller stops dosing ahead for
   any top-up so far. It makes up for that water as the probes show it.

@@ -44,22 +44,42 @@ for an unsafe pulse. A 45-day crop takes under a second.
 - **The pumps** (src/pumps.stet) keep the one log of doses, so the takeover has nothing to copy.
 
 ## What's proved
-These hold for any readings and any takeover minute:
+These hold for any readings and any takeover minute, with the limits, targets, outages and top-ups
+that the options give.
+
+**The pumps**
 - No pump gives more than its limit in a day. Each pulse that runs is poured once and counted once,
   and no other is.
 - The two pumps' doses are at least 20 minutes apart.
 - No pump runs in a minute whose reading is stale.
-- In a stale minute the new controller accumulates no error and keeps no top-up to make up for. No
-  minute, even the first after an outage, accumulates more than a minute of being 40 µS/cm or 0.10
-  pH short would.
 - Only the old controller's pulses run before the takeover, and only the new one's from then on.
-- The new controller's estimate of what's still mixing counts each dose in the log by its age,
-  whoever gave it. By that estimate, it never doses more than 12 µS/cm or 0.03 pH past the target.
-  If a level is short by 20 µS/cm or 0.05 pH and its pump may run, one of the pumps runs at the next
-  check. Those last two are proved only while it isn't making up for a top-up.
 
 Nothing is proved about the C code. While the old controller is in charge, the first three rules are
 **checked on every pulse**, and the run stops before one that would break them.
 
-**Only tested:** the C controller and its smoothing, the tank model, how well the estimate matches
-the tank, dosing for top-ups, reading the options, and the printout.
+**What the new controller remembers**
+- Every minute, in the shadow too, it's given the log of real doses, the smoothed reading and the
+  water that was added. The takeover resets nothing that it remembers.
+- Its estimate of what's still mixing counts each dose in the log by its age, whoever gave it. It
+  counts each top-up in the same way, however many overlap, unless a stale minute has come with it
+  or since.
+- In a stale minute it drops its top-ups and changes nothing else, so no error accumulates.
+- In any other minute, even the first after an outage, it accumulates only that minute's estimated
+  shortfall, and only if that's within 40 µS/cm or 0.10 pH. Such a surplus pays error off, down to 0.
+
+**What it gives,** by that estimate, whether or not a top-up is mixing
+- A pulse never goes more than 12 µS/cm or 0.03 pH past the target, and is at most 30 mL of nutrient
+  or 15 mL of acid.
+- If a level is short by 20 µS/cm or 0.05 pH at a check, and its pump may run, it gets the whole mL
+  that are missing, or as many as one pulse and the day's limit allow. The acid waits if the
+  nutrient runs.
+- With no top-up mixing, a level whose reading has reached its target gets nothing.
+
+## What's only tested
+- **How well the estimate matches the tank.** The proofs stop at the estimate. In generated runs
+  from a weak tank that has just been filled, with outages, more top-ups and the default targets,
+  the readings never go more than 35 µS/cm or 0.09 pH past the target, and end close to it.
+- That accumulated error leads to a pulse in the end, and that the new controller gives none between
+  checks or for a shortfall that may be noise.
+- The C controller and its smoothing, each against a plain version.
+- The tank model, reading the options, and the printout.
