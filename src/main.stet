@@ -68,7 +68,9 @@ fn compare(options: Options, print: fn([u8]) fails io.Error) {
       and (takeover is none or takeover == options.takeover)
   }
 
-  // A rig is never replaced, which would start its daily counts again.
+  // One rig has the takeover and one doesn't. Neither is replaced, which would start its daily
+  // counts again.
+  claim Rig.new(takeover: options.takeover) called and Rig.new(takeover: none) called
   claim Rig.new.calls.size == 2
 
   // By each rig's own clock, the stale minutes are just those of the outages, and the top-ups come
