@@ -100,6 +100,14 @@ test "a day's top-up hardly moves the EC, even if the takeover comes just after 
   expect rig.run_for(120).all(step => step.reading is some(now) and 1360 <= now.ec <= 1430)
 }
 
+test "a top-up is still made up for if a sample is missed between it and the takeover" {
+  var rig = Rig.new(Setup { ..weak_tank, start: weak_tank.target }, 1445)
+  _ = rig.run_for(1440)
+  _ = rig.step(Events { is_top_up: true })
+  _ = rig.step(Events { is_stale: true })
+  expect rig.run_for(120).all(step => step.reading is some(now) and 1360 <= now.ec <= 1430)
+}
+
 test "water that was added in the shadow is made up for at the takeover" {
   // The old controller gives nothing here, since the reading hasn't sunk to its target yet.
   target = Reading { ec: 1300, ph: 7.00 }
