@@ -77,10 +77,16 @@ pub fn Controller.decide(edit self, pumps: Pumps, reading: Reading?, water_ml: W
     @ph_error == max(0, min(old @ph_error + added, 3 * 240))
   }
 
-  // **No top-up forgotten.** While the readings are fresh, each is kept for 24 minutes.
-  claim if reading is not none {
+  // **No top-up forgotten.** Each is kept for 24 minutes, whatever the sensors do meanwhile. Water
+  // that's added in a stale minute isn't taken on, since a dose would then build up for it.
+  claim {
     kept = (old @top_ups).filter(top_up => pumps.now - top_up.minute < 24)
-    @top_ups == if water_ml > 0 { kept + [TopUp { minute: pumps.now, ml: water_ml }] } else { kept }
+    @top_ups
+      == if water_ml > 0 and reading is not none {
+        kept + [TopUp { minute: pumps.now, ml: water_ml }]
+      } else {
+        kept
+      }
   }
 
   // **No overdose.** Whatever has accumulated, a pulse goes at most 12 µS/cm or 0.03 pH past the

@@ -210,6 +210,40 @@ test "whatever the outages and top-ups, the tank ends near the target and never 
   expect readings.last() is some(last) and last.ec >= 1372 and last.ph <= 5.97
 }
 
+// Returns the probes' samples for the hour after 10 L of water go into a tank that's on target.
+// The sensors miss those minutes of `gaps`, counted from the top-up, in which nobody decides.
+fn samples_after_top_up(minute: Minute, takeover: Minute, gaps: [Gap]) -> List<Reading> {
+  var rig = Rig.new(Setup { ..weak_tank, start: Reading { ec: 1476, ph: 5.61 } }, takeover)
+  for _ in 0..minute {
+    rig.tank.pass_minute()
+    rig.pumps.pass_minute()
+  }
+
+  var samples = List<Reading>()
+  for age in 0..60 {
+    samples.push(rig.tank.sample(minute + age))
+    is_stale = gaps.any(gap => gap == age) and (minute + age) % 5 != 0
+    _ = rig.step(Events { is_stale, is_top_up: age == 0 })
+  }
+
+  samples
+}
+
+type Gap = Int where 1 <= it <= 30
+type TopUpMinute = Int where 1440 <= it <= 1444
+
+test "samples that are missed between checks never let a top-up weaken the tank much more" (
+  minute: TopUpMinute,
+  shadow: ShadowMinutes,
+  gaps: List<Gap>,
+) {
+  lowest = samples_after_top_up(minute, minute + shadow, gaps).map(sample => sample.ec).min()
+  usual = samples_after_top_up(minute, minute + shadow, []).map(sample => sample.ec).min()
+
+  // The water takes 120 from the EC. After a gap, a quarter of that may be dosed for late.
+  expect lowest is some(ec) and usual is some(usual_ec) and ec >= usual_ec - 30
+}
+
 test "after an outage of any length, a full tank comes back to the target and no further" {
   from = each(12, 300)
   to = from + each(30, 600, 3000)
