@@ -1,6 +1,10 @@
 # Notes
 
 ## Open questions about the spec
+- **Is a dose for water that was added while the reading was stale a catch-up dose?** It's taken
+  that it is, so the new controller only makes up for that water as the probes show it. If the
+  sample at 08:00 on day 2 is missed, the EC then dips to 1297 in place of 1387. The alternative is
+  to dose ahead for it at the first fresh check.
 - **What is a day?** It's taken to run from midnight to midnight, and a run starts at midnight. So a
   pump may give one day's limit just before midnight, and the next day's just after. A rolling 24
   hours would be stricter.
@@ -17,7 +21,7 @@
 3. No pump runs while the reading is stale.
 4. No catch-up dose builds up while the reading is stale.
 5. The new controller never forgets a dose that's still mixing, even one that the old controller gave.
-   While the readings stay fresh, the same goes for a top-up, even one from before the takeover.
+   The same goes for a top-up that came in a fresh minute, even before the takeover or an outage.
 6. Only one controller runs the pumps at a time. A shadow pulse never reaches the tank, and never
    counts toward a limit.
 
@@ -33,8 +37,8 @@
 - Error accumulates only while a level is within 40 µS/cm or 0.10 pH of its target, once what's
   mixing is allowed for. A surplus pays it off, but isn't saved up.
 - Error that accumulated before an outage is kept. Error also accumulates in the shadow.
-- After a missed sample the smoothing starts again, and the new controller stops dosing ahead for
-  any top-up so far. It makes up for that water as the probes show it.
+- After a missed sample the smoothing starts again, so what's mixing shows sooner. The new controller
+  allows for that with water, but not with doses, so part of a pulse may come a few checks late.
 - A top-up always fills the tank to 100 L, and only the new controller is told of it.
 - `--outage 600-660` is stale from minute 600 to 659, for both probes. It may run past the last day,
   but a takeover, top-up or outage that begins after the run is refused.

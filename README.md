@@ -61,9 +61,9 @@ Nothing is proved about the C code. While the old controller is in charge, the f
 - Every minute, in the shadow too, it's given the log of real doses, the smoothed reading and the
   water that was added. The takeover resets nothing that it remembers.
 - Its estimate of what's still mixing counts each dose in the log by its age, whoever gave it. It
-  counts each top-up in the same way, however many overlap, unless a stale minute has come with it
-  or since.
-- In a stale minute it drops its top-ups and changes nothing else, so no error accumulates.
+  counts each top-up in the same way, however many overlap, unless it came in a stale minute. A
+  later stale minute doesn't lose it, and only has it show 4 minutes sooner.
+- In a stale minute it accumulates no error and takes on no top-up.
 - In any other minute, even the first after an outage, it accumulates only that minute's estimated
   shortfall, and only if that's within 40 µS/cm or 0.10 pH. Such a surplus pays error off, down to 0.
 
@@ -79,6 +79,7 @@ Nothing is proved about the C code. While the old controller is in charge, the f
 - **How well the estimate matches the tank.** The proofs stop at the estimate. In generated runs
   from a weak tank that has just been filled, with outages, more top-ups and the default targets,
   the readings never go more than 35 µS/cm or 0.09 pH past the target, and end close to it.
+  Samples that are missed between checks deepen the dip after a 10 L top-up by at most 30 µS/cm.
 - That accumulated error leads to a pulse in the end, and that the new controller gives none between
   checks or for a shortfall that may be noise.
 - The C controller and its smoothing, each against a plain version.

@@ -1,6 +1,6 @@
 // The new dosing decisions. They rest on the doses that the pumps really gave, and never on what
 // this controller asked for, so it works the same way in the shadow and in charge.
-import ./measures { Pulse, PulseMl, Pump, Reading, WaterMl, fresh_water, tank_ml }
+import ./measures { Minute, Pulse, PulseMl, Pump, Reading, WaterMl, fresh_water, tank_ml }
 import ./pumps { Pumps }
 import ./unseen { TopUp }
 
@@ -42,13 +42,14 @@ fn accumulate(pump: Pump, error: Int, shortfall: Int) -> Int {
 pub type Controller {
   target: Reading,
   top_ups: List<TopUp> = [],
+  last_stale: Minute? = none,
   ec_error: Int = 0,
   ph_error: Int = 0,
 }
   claim 0 <= @ec_error <= 12 * trim_minutes and 0 <= @ph_error <= 3 * trim_minutes
 
 pub fn Controller.new(target: Reading) -> Controller {
-  claim result.target == target and result.top_ups.is_empty()
+  claim result.target == target and result.top_ups.is_empty() and result.last_stale is none
   claim result.ec_error == 0 and result.ph_error == 0
 
   Controller { target }
@@ -58,7 +59,10 @@ pub fn Controller.new(target: Reading) -> Controller {
 pub fn Controller.decide(edit self, pumps: Pumps, reading: Reading?, water_ml: WaterMl) -> Pulse? {
   // **No catch-up.** A stale minute gives no pulse, and leaves none owed for later.
   claim if reading is none {
-    result is none and identical(self, Controller { ..old self, top_ups: [] })
+    result is none
+      and identical(self, Controller { ..old self, top_ups: @top_ups, last_stale: pumps.now })
+  } else {
+    @last_stale == old @last_stale
   }
 
   // Nor does the first fresh minute stand in for the stale ones.
@@ -128,14 +132,12 @@ pub fn Controller.decide(edit self, pumps: Pumps, reading: Reading?, water_ml: W
   claim @target == old @target
   claim if result is some(pulse) { pulse.ml <= pumps.allowance(pulse.pump) }
 
+  @top_ups.retain(top_up => not top_up.is_seen(pumps.now))
   fresh = reading else {
-    // The smoothing starts again after a gap, and shows the water sooner than it's expected. So
-    // dosing ahead for a top-up would make up for some of it twice.
-    @top_ups.clear()
+    @last_stale = pumps.now
     return none
   }
 
-  @top_ups.retain(top_up => not top_up.is_seen(pumps.now))
   if water_ml > 0 { @top_ups.push(TopUp { minute: pumps.now, ml: water_ml }) }
 
   ec_shortfall = @shortfall(:nutrient, pumps, fresh)
@@ -151,7 +153,7 @@ pub fn Controller.decide(edit self, pumps: Pumps, reading: Reading?, water_ml: W
 // The estimate that the claims judge a pulse by. It has its own numbers and shares no code with
 // `shortfall`, so that one slip can't change both.
 spec fn Controller.steps_short(self, pump: Pump, pumps: Pumps, seen: Reading) -> Int {
-  water_ml = unseen.water_sixteenths(@top_ups, pumps.now) / 16
+  water_ml = unseen.water_sixteenths(@top_ups, @last_stale, pumps.now) / 16
   dosed = unseen.sixteenths(pumps.doses, pump, pumps.now)
   match pump {
     :nutrient => {
@@ -169,7 +171,7 @@ spec fn Controller.steps_short(self, pump: Pump, pumps: Pumps, seen: Reading) ->
 fn Controller.shortfall(self, pump: Pump, pumps: Pumps, reading: Reading) -> Int {
   claim result == @steps_short(pump, pumps, reading)
 
-  water_ml = unseen.water_ml(@top_ups, pumps.now)
+  water_ml = unseen.water_ml(@top_ups, @last_stale, pumps.now)
   dilution = steps_between(pump, fresh_water, reading) * water_ml / tank_ml
   steps_between(pump, reading, @target) + dilution - unseen.dose_steps(pumps, pump)
 }

@@ -68,11 +68,22 @@ test "top-ups that overlap are each made up for, by their own age" {
   expect controller.decide(pumps_at(25, []), target, 1000) == nutrient(7)   // 1.4 L and 1 L
 }
 
-test "a top-up isn't owed after a stale reading" {
+test "a top-up in a stale minute isn't owed afterward" {
   var controller = Controller.new(target)
-  _ = controller.decide(pumps_at(1, []), target, 5000)
   expect controller.decide(pumps_at(2, []), none, 5000) is none
   expect controller.decide(pumps_at(5, []), target, 0) is none
+}
+
+test "a top-up from before a stale minute is kept, and is expected to show sooner" {
+  var controller = Controller.new(target)
+  _ = controller.decide(pumps_at(0, []), target, 8000)
+  expect controller.decide(pumps_at(2, []), none, 0) is none
+  expect controller.decide(pumps_at(10, []), target, 0) == nutrient(15)  // 5 L, and not 7 L
+  expect controller.decide(pumps_at(20, []), target, 0) is none
+
+  // One that comes after the gap isn't.
+  _ = controller.decide(pumps_at(25, []), target, 8000)
+  expect controller.decide(pumps_at(35, []), target, 0) == nutrient(21)
 }
 
 // Shows one controller each reading for that many minutes. Returns its first pulse, and when.

@@ -42,14 +42,25 @@ pub data TopUp { minute: Minute, ml: WaterMl }
 
 pub fn TopUp.is_seen(self, now: Minute) -> Bool { now - @minute >= unseen_minutes }
 
-// Returns how many mL of these top-ups haven't shown yet.
-pub fn water_ml(top_ups: [TopUp], now: Minute) -> Int {
-  // Each top-up counts once, by its age.
-  claim result == water_sixteenths(top_ups, now) / 16
+// The smoothing starts again after a stale minute, and no longer trails the tank. So water from
+// before it shows this much sooner, and would otherwise be made up for twice.
+const restart_minutes = 4
 
-  top_ups.sum(top_up => top_up.ml * unseen_share(now - top_up.minute)) / fade_minutes
+// Returns how many mL of these top-ups haven't shown yet.
+pub fn water_ml(top_ups: [TopUp], last_stale: Minute?, now: Minute) -> Int {
+  // Each top-up counts once, by its age.
+  claim result == water_sixteenths(top_ups, last_stale, now) / 16
+
+  top_ups.sum(top_up => {
+    has_restarted = last_stale is some(stale) and stale > top_up.minute
+    head_start = if has_restarted { restart_minutes } else { 0 }
+    top_up.ml * unseen_share(now - top_up.minute + head_start)
+  }) / fade_minutes
 }
 
-pub spec fn water_sixteenths(top_ups: [TopUp], now: Int) -> Int {
-  top_ups.sum(top_up => top_up.ml * max(0, min(16, top_up.minute + 24 - now)))
+pub spec fn water_sixteenths(top_ups: [TopUp], last_stale: Minute?, now: Int) -> Int {
+  top_ups.sum(top_up => {
+    lasts = if last_stale is some(stale) and stale > top_up.minute { 20 } else { 24 }
+    top_up.ml * max(0, min(16, top_up.minute + lasts - now))
+  })
 }
