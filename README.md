@@ -53,6 +53,7 @@ that the options give.
 - The two pumps' doses are at least 20 minutes apart.
 - No pump runs in a minute whose reading is stale.
 - Only the old controller's pulses run before the takeover, and only the new one's from then on.
+- Each sample is smoothed once, and both controllers are given that same reading.
 
 Nothing is proved about the C code. While the old controller is in charge, the first three rules are
 **checked on every pulse**, and the run stops before one that would break them.

@@ -64,6 +64,9 @@ pub fn Rig.step(edit self, events: Events) -> Step {
     @pumps.doses == old @pumps.doses and Tank.pour never called
   }
 
+  // It starts to mix in the minute that it's logged for.
+  claim before Tank.pour(_, _) { Tank.pass_minute never called }
+
   claim @pumps.limits == old @pumps.limits and @takeover == old @takeover
   claim if succeeds {
     @pumps.now == old @pumps.now + 1 and Tank.pass_minute.calls.size == 1
@@ -105,17 +108,31 @@ pub fn Rig.step(edit self, events: Events) -> Step {
       and sample == probed
   }
 
+  // A second sample in one minute would start the smoothing again.
+  claim Legacy.smooth.calls.size == if events.is_stale { 0 } else { 1 }
+
   claim Tank.top_up.calls.size == if events.is_top_up { 1 } else { 0 }
   claim Controller.decide.calls.size == 1
   claim if succeeds {
     last Controller.decide returned decided and result.wanted == decided
   }
 
-  // **Nothing reset.** Only its own decisions change what the new controller remembers, and the
-  // smoothing isn't replaced, not even at the takeover.
+  // **One reading.** The old controller is asked at most once a minute. It gets the same reading as
+  // the new one, and that's the one that's reported.
+  claim Legacy.decide.calls.size <= 1
+  claim before Legacy.decide(_, minute, reading) {
+    minute == old @pumps.now and Controller.decide(reading: reading) called
+  }
+
+  claim if succeeds {
+    Controller.decide(reading: result.reading, water_ml: result.water_ml) called
+  }
+
+  // **Nothing reset.** Only its own decisions change what the new controller remembers, and neither
+  // the smoothing nor the old controller is replaced, not even at the takeover.
   claim before Controller.decide(asked, _, _, _) { identical(asked, old @new_controller) }
   claim every Controller.decide(asked, _, _, _) returned _ { identical(asked, @new_controller) }
-  claim Legacy.new never called
+  claim Legacy.new never called and Legacy.start never called
 
   // **One in charge.** Only the old controller's pulses run before the takeover, and only the new
   // one's from that minute on. The new one's are never refused.
@@ -144,6 +161,12 @@ pub fn Rig.step(edit self, events: Events) -> Step {
 }
 
 fn Rig.ask_old_controller(edit self, reading: Reading?) -> Pulse? {
+  // The run only stops for a pulse that breaks a rule.
+  claim if fails {
+    last Legacy.decide returned some(asked)
+      and (reading is none or asked.ml > @pumps.allowance(asked.pump))
+  }
+
   pulse = try @old_controller.decide(@pumps.now, reading)
   if reading is none or pulse.ml > @pumps.allowance(pulse.pump) {
     fail UnsafePulse { minute: @pumps.now, pulse }

@@ -83,6 +83,14 @@ test "the smoothing goes on after the takeover, and the old decisions don't" {
     == Legacy.smooth.calls.filter_map(call => call.result)
 }
 
+test "the old controller is asked once a minute, with the smoothed reading" {
+  var rig = Rig.new(weak_tank, none)
+  _ = rig.run_for(30)
+  expect Legacy.decide.calls.map(call => call.args.minute) == List.filled_by(30, minute => minute)
+  expect Legacy.decide.calls.map(call => call.args.reading)
+    == Legacy.smooth.calls.map(call => call.result)
+}
+
 test "the takeover doesn't start the smoothing again" {
   // No dose shows for 5 minutes, so until then it makes no difference who's in charge.
   minute = each(10, 31)
