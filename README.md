@@ -71,9 +71,9 @@ Nothing is proved about the C code. While the old controller is in charge, the f
 **What it gives,** by that estimate, whether or not a top-up is mixing
 - A pulse never goes more than 12 µS/cm or 0.03 pH past the target, and is at most 30 mL of nutrient
   or 15 mL of acid.
-- If a level is short by 20 µS/cm or 0.05 pH at a check, and its pump may run, it gets the whole mL
-  that are missing, or as many as one pulse and the day's limit allow. The acid waits if the
-  nutrient runs.
+- If a level is short by 20 µS/cm or 0.05 pH at a check, counting accumulated error, and its pump
+  may run, it gets the whole mL that are missing, or as many as one pulse and the day's limit allow.
+  The acid waits if the nutrient runs. There are no other pulses.
 - With no top-up mixing, a level whose reading has reached its target gets nothing.
 
 ## What's only tested
@@ -81,7 +81,6 @@ Nothing is proved about the C code. While the old controller is in charge, the f
   from a weak tank that has just been filled, with outages, more top-ups and the default targets,
   the readings never go more than 35 µS/cm or 0.09 pH past the target, and end close to it.
   Samples that are missed between checks deepen the dip after a 10 L top-up by at most 30 µS/cm.
-- That accumulated error leads to a pulse in the end, and that the new controller gives none between
-  checks or for a shortfall that may be noise.
+- That a small shortfall which lasts accumulates enough error for a pulse in the end.
 - The C controller and its smoothing, each against a plain version.
 - The tank model, reading the options, and the printout.

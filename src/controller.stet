@@ -103,10 +103,10 @@ pub fn Controller.decide(edit self, pumps: Pumps, reading: Reading?, water_ml: W
     }
   }
 
-  // **No neglect.** A clear shortfall is made up at the next check, as far as one pulse and its
-  // pump's allowance can. The acid only gives way to the nutrient.
+  // **No neglect.** A clear shortfall, counting accumulated error, is made up at the next check, as
+  // far as one pulse and its pump's allowance can. The acid only gives way to the nutrient.
   claim if reading is some(seen) and pumps.now % 5 == 0 {
-    short = @steps_short(:nutrient, pumps, seen)
+    short = @steps_short(:nutrient, pumps, seen) + @ec_error / 240
     due = min(short / 4, min(30, pumps.allowance(:nutrient)))
     if short >= 20 and due > 0 {
       result is some(pulse) and pulse.pump == :nutrient and pulse.ml >= due
@@ -114,10 +114,20 @@ pub fn Controller.decide(edit self, pumps: Pumps, reading: Reading?, water_ml: W
   }
 
   claim if reading is some(seen) and pumps.now % 5 == 0 {
-    short = @steps_short(:acid, pumps, seen)
+    short = @steps_short(:acid, pumps, seen) + @ph_error / 240
     due = min(short, min(15, pumps.allowance(:acid)))
     if short >= 5 and due > 0 {
       result is some(pulse) and (pulse.pump == :nutrient or pulse.ml >= due)
+    }
+  }
+
+  // **Only when due.** There's no pulse between checks, or for a shortfall that may be noise, and
+  // none gives more than is short, counting accumulated error.
+  claim if result is some(pulse) and reading is some(seen) {
+    short = @steps_short(pulse.pump, pumps, seen)
+    pumps.now % 5 == 0 and match pulse.pump {
+      :nutrient => short + @ec_error / 240 >= max(20, 4 * pulse.ml)
+      :acid => short + @ph_error / 240 >= max(5, pulse.ml)
     }
   }
 

@@ -59,6 +59,12 @@ test "a top-up is made up for before it shows, and only until it shows" {
   expect controller.top_ups.is_empty()
 }
 
+test "a top-up between checks waits for the next one" {
+  var controller = Controller.new(target)
+  expect controller.decide(pumps_at(each(1..5), []), target, 5000) is none
+  expect controller.decide(pumps_at(5, []), target, 0) == nutrient(15)
+}
+
 test "top-ups that overlap are each made up for, by their own age" {
   // Fresh water is 1200 weaker than this tank, so each litre that's unseen calls for 3 mL.
   var controller = Controller.new(target)
