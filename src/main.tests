@@ -38,6 +38,14 @@ test "the timeline has each differing pulse, each event and the regular readings
     """
 }
 
+test "the readings are printed every hour by default" {
+  // With the sensors out all day, there are no pulses to print.
+  expect run("--takeover 0 --outage 0-1440") == 0
+  rows = Stdout.out.utf8_lossy().lines().filter(line => line.contains("stale")).map(row => copy row)
+  expect rows.map(row => row.words().first()?.to_int())
+    == List.filled_by(24, hour => some(60 * hour))
+}
+
 test "each day's totals start afresh" {
   expect run("--takeover 0 --days 2 --outage 1440-9999") == 0
   expect Stdout.out.ends_with(
