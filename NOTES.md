@@ -11,6 +11,9 @@
 - **When is a reading stale?** As soon as the sensors miss one of their samples, which come every
   minute. A probe that keeps reporting a wrong value isn't noticed.
 - **May one pump run twice in a mixing period?** It's taken that it may. Only the other one waits.
+- **Should doses be sized to the water that's left?** The new controller sizes them for a full tank,
+  so just before the daily top-up they're about a tenth stronger than it expects. A very weak tank
+  can then end some 40 µS/cm over the target. The alternative is to estimate the level.
 - **Is the tank real?** No. The command drives the tank model, and no hardware. The spec gives no
   sizes, strengths or times, so those in README.md were chosen to suit a small lettuce tank.
 
@@ -32,8 +35,6 @@
 - The new controller's pulses are at most 30 mL of nutrient or 15 mL of acid, and it cuts one to
   what's left of the day's limit. The old one skips a pulse that doesn't fit whole.
 - Neither controller can lower the EC or raise the pH. A surplus is left to the plants and top-ups.
-- The new controller sizes doses for a full tank. Just before the daily top-up they're about a tenth
-  stronger than it expects.
 - Error accumulates only while a level is within 40 µS/cm or 0.10 pH of its target, once what's
   mixing is allowed for. A surplus pays it off, but isn't saved up.
 - Error that accumulated before an outage is kept. Error also accumulates in the shadow.
