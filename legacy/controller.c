@@ -1,7 +1,6 @@
 #include "controller.h"
 
 #define MINUTES_PER_DAY 1440
-#define MIXING_MINUTES 20
 #define CHECK_MINUTES 5
 
 #define EC_MARGIN 10
@@ -16,7 +15,7 @@ static bool try_pump(struct controller *controller, int64_t minute, enum pump pu
   if (controller->used_ml[pump] + pulse_ml[pump] > controller->limit_ml[pump]) return false;
 
   controller->used_ml[pump] += pulse_ml[pump];
-  controller->mixed_at[pump] = minute + MIXING_MINUTES;
+  controller->mixed_at[pump] = minute + controller->mixing_minutes;
   *pulse = (struct pulse){.pump = pump, .ml = pulse_ml[pump]};
   return true;
 }

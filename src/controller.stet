@@ -1,6 +1,8 @@
 // The new dosing decisions. They rest on the doses that the pumps really gave, and never on what
 // this controller asked for, so it works the same way in the shadow and in charge.
-import ./measures { Minute, Pulse, PulseMl, Pump, Reading, WaterMl, fresh_water, tank_ml }
+import ./measures {
+  Minute, Pulse, PulseMl, Pump, Reading, TankProfile, WaterMl, fresh_water, tank_ml,
+}
 import ./pumps { Pumps }
 import ./unseen { TopUp }
 
@@ -40,6 +42,7 @@ fn accumulate(pump: Pump, error: Int, shortfall: Int) -> Int {
 }
 
 pub type Controller {
+  profile: TankProfile,
   target: Reading,
   top_ups: List<TopUp> = [],
   last_stale: Minute? = none,
@@ -48,11 +51,12 @@ pub type Controller {
 }
   claim 0 <= @ec_error <= 12 * trim_minutes and 0 <= @ph_error <= 3 * trim_minutes
 
-pub fn Controller.new(target: Reading) -> Controller {
+pub fn Controller.new(profile: TankProfile, target: Reading) -> Controller {
+  claim result.profile == profile
   claim result.target == target and result.top_ups.is_empty() and result.last_stale is none
   claim result.ec_error == 0 and result.ph_error == 0
 
-  Controller { target }
+  Controller { profile, target }
 }
 
 // Call this once a minute, with none for a stale reading, and the water added in that minute.
@@ -81,10 +85,12 @@ pub fn Controller.decide(edit self, pumps: Pumps, reading: Reading?, water_ml: W
     @ph_error == max(0, min(old @ph_error + added, 3 * 240))
   }
 
-  // **No top-up forgotten.** Each is kept for 24 minutes, whatever the sensors do meanwhile. Water
-  // that's added in a stale minute isn't taken on, since a dose would then build up for it.
+  // **No top-up forgotten.** Each is kept until 4 minutes after its mixing period, whatever the
+  // sensors do meanwhile. Water that's added in a stale minute isn't taken on, since a dose would
+  // then build up for it.
   claim {
-    kept = (old @top_ups).filter(top_up => pumps.now - top_up.minute < 24)
+    lasts = @profile.mixing_minutes + 4
+    kept = (old @top_ups).filter(top_up => pumps.now - top_up.minute < lasts)
     @top_ups
       == if water_ml > 0 and reading is not none {
         kept + [TopUp { minute: pumps.now, ml: water_ml }]
@@ -133,16 +139,17 @@ pub fn Controller.decide(edit self, pumps: Pumps, reading: Reading?, water_ml: W
 
   // Nothing is added to a tank that has enough already, unless fresh water is on its way.
   claim if result is some(pulse) and reading is some(seen) {
-    @top_ups.any(top_up => pumps.now - top_up.minute < 24) or match pulse.pump {
+    lasts = @profile.mixing_minutes + 4
+    @top_ups.any(top_up => pumps.now - top_up.minute < lasts) or match pulse.pump {
       :nutrient => seen.ec < @target.ec
       :acid => seen.ph > @target.ph
     }
   }
 
-  claim @target == old @target
+  claim @target == old @target and @profile == old @profile
   claim if result is some(pulse) { pulse.ml <= pumps.allowance(pulse.pump) }
 
-  @top_ups.retain(top_up => not top_up.is_seen(pumps.now))
+  @top_ups.retain(top_up => not top_up.is_seen(@profile, pumps.now))
   fresh = reading else {
     @last_stale = pumps.now
     return none
@@ -163,15 +170,17 @@ pub fn Controller.decide(edit self, pumps: Pumps, reading: Reading?, water_ml: W
 // The estimate that the claims judge a pulse by. It has its own numbers and shares no code with
 // `shortfall`, so that one slip can't change both.
 spec fn Controller.steps_short(self, pump: Pump, pumps: Pumps, seen: Reading) -> Int {
-  water_ml = unseen.water_sixteenths(@top_ups, @last_stale, pumps.now) / 16
-  dosed = unseen.sixteenths(pumps.doses, pump, pumps.now)
+  mixing = @profile.mixing_minutes
+  water_ml = unseen.water_parts(@top_ups, @last_stale, mixing, pumps.now) / (mixing - 4)
+  dosed = unseen.dose_parts(pumps.doses, pump, mixing, pumps.now)
   match pump {
     :nutrient => {
-      expected = seen.ec - (seen.ec - 200) * water_ml / 100_000 + (4 * dosed + 15) / 16
+      expected = seen.ec - (seen.ec - 200) * water_ml / 100_000 + (4 * dosed).ceil_div(mixing - 4)
       @target.ec - expected
     }
     :acid => {
-      expected = seen.ph.units + (740 - seen.ph.units) * water_ml / 100_000 - (dosed + 15) / 16
+      expected =
+        seen.ph.units + (740 - seen.ph.units) * water_ml / 100_000 - dosed.ceil_div(mixing - 4)
       expected - @target.ph.units
     }
   }
@@ -181,9 +190,9 @@ spec fn Controller.steps_short(self, pump: Pump, pumps: Pumps, seen: Reading) ->
 fn Controller.shortfall(self, pump: Pump, pumps: Pumps, reading: Reading) -> Int {
   claim result == @steps_short(pump, pumps, reading)
 
-  water_ml = unseen.water_ml(@top_ups, @last_stale, pumps.now)
+  water_ml = unseen.water_ml(@profile, @top_ups, @last_stale, pumps.now)
   dilution = steps_between(pump, fresh_water, reading) * water_ml / tank_ml
-  steps_between(pump, reading, @target) + dilution - unseen.dose_steps(pumps, pump)
+  steps_between(pump, reading, @target) + dilution - unseen.dose_steps(@profile, pumps, pump)
 }
 
 // Returns a pulse that moves the reading by up to `demand` steps, if one is needed and allowed.

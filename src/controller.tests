@@ -1,3 +1,4 @@
+import ./fixtures { usual_tank }
 import ./measures { Amounts, Minute }
 
 const target = Reading { ec: 1400, ph: 5.90 }
@@ -5,9 +6,13 @@ const target = Reading { ec: 1400, ph: 5.90 }
 fn nutrient(ml: PulseMl) -> Pulse { Pulse { pump: :nutrient, ml } }
 fn acid(ml: PulseMl) -> Pulse { Pulse { pump: :acid, ml } }
 
+fn new_controller(profile: TankProfile = usual_tank) -> Controller {
+  Controller.new(profile, target)
+}
+
 // Returns pumps that gave these pulses at minute 0, and have been idle until `now`.
-fn pumps_at(now: Minute, pulses: [Pulse]) -> Pumps {
-  var pumps = Pumps.new(Amounts { nutrient: 50, acid: 50 })
+fn pumps_at(now: Minute, pulses: [Pulse], profile: TankProfile = usual_tank) -> Pumps {
+  var pumps = Pumps.new(Amounts { nutrient: 50, acid: 50 }, profile.mixing_minutes)
   for pulse in pulses {
     if pulse.ml > pumps.allowance(pulse.pump) { panic("a test's pulses keep to the rules") }
     pumps.run(pulse)
@@ -17,9 +22,14 @@ fn pumps_at(now: Minute, pulses: [Pulse]) -> Pumps {
   pumps
 }
 
-fn decision(now: Minute, pulses: [Pulse], reading: Reading?) -> Pulse? {
-  var controller = Controller.new(target)
-  controller.decide(pumps_at(now, pulses), reading, 0)
+fn decision(
+  now: Minute,
+  pulses: [Pulse],
+  reading: Reading?,
+  profile: TankProfile = usual_tank,
+) -> Pulse? {
+  var controller = new_controller(profile)
+  controller.decide(pumps_at(now, pulses, profile), reading, 0)
 }
 
 test "a pulse is sized to the shortfall, every five minutes, with the nutrient first" {
@@ -42,6 +52,27 @@ test "a dose that's still mixing isn't given again" {
   expect decision(5, [acid(4)], Reading { ec: 1400, ph: 6.00 }) == acid(6)
 }
 
+test "a dose is remembered until 4 minutes after the mixing period" {
+  weak = Reading { ec: 1320, ph: 5.90 }
+  quick = TankProfile { ..usual_tank, mixing_minutes: 10 }
+  expect decision(10, [nutrient(20)], weak, quick) == nutrient(6)  // 4/6 of it is unseen
+  expect decision(15, [nutrient(20)], weak, quick) == nutrient(20)
+
+  slow = TankProfile { ..usual_tank, mixing_minutes: 57 }
+  expect decision(30, [nutrient(20)], weak, slow) == nutrient(8)   // 31/53
+  expect decision(60, [nutrient(20)], weak, slow) == nutrient(19)  // 1/53
+  expect decision(65, [nutrient(20)], weak, slow) == nutrient(20)
+}
+
+test "a top-up is remembered as long, or 4 minutes less after a stale minute" {
+  slow = TankProfile { ..usual_tank, mixing_minutes: 60 }
+  (reading, ml) = each((some(target), 12), (none, 10))  // 24/56 or 20/56 of it is unseen
+  var controller = new_controller(slow)
+  _ = controller.decide(pumps_at(0, [], slow), target, 10_000)
+  _ = controller.decide(pumps_at(2, [], slow), reading, 0)
+  expect controller.decide(pumps_at(40, [], slow), target, 0) == nutrient(ml)
+}
+
 test "a pulse is cut to what's left of the limit, and then the other pump has its turn" {
   far = Reading { ec: 0, ph: 14 }
   expect decision(5, [nutrient(47)], far) == nutrient(3)
@@ -51,7 +82,7 @@ test "a pulse is cut to what's left of the limit, and then the other pump has it
 
 test "a top-up is made up for before it shows, and only until it shows" {
   // 5 L of fresh water will take 60 from the EC, and add 0.07 to the pH.
-  var controller = Controller.new(target)
+  var controller = new_controller()
   expect controller.decide(pumps_at(0, []), target, 5000) == nutrient(15)
   expect controller.decide(pumps_at(5, [nutrient(15)]), target, 0) is none
   expect controller.decide(pumps_at(5, []), Reading { ec: 1500, ph: 5.90 }, 0) == acid(7)
@@ -60,14 +91,14 @@ test "a top-up is made up for before it shows, and only until it shows" {
 }
 
 test "a top-up between checks waits for the next one" {
-  var controller = Controller.new(target)
+  var controller = new_controller()
   expect controller.decide(pumps_at(each(1..5), []), target, 5000) is none
   expect controller.decide(pumps_at(5, []), target, 0) == nutrient(15)
 }
 
 test "top-ups that overlap are each made up for, by their own age" {
   // Fresh water is 1200 weaker than this tank, so each litre that's unseen calls for 3 mL.
-  var controller = Controller.new(target)
+  var controller = new_controller()
   expect controller.decide(pumps_at(0, []), target, 4000) == nutrient(12)
   expect controller.decide(pumps_at(10, []), target, 2500) == nutrient(18)  // 3.5 L and 2.5 L
   expect controller.decide(pumps_at(20, []), target, 0) == nutrient(9)      // 1 L and 2.2 L
@@ -75,13 +106,13 @@ test "top-ups that overlap are each made up for, by their own age" {
 }
 
 test "a top-up in a stale minute isn't owed afterward" {
-  var controller = Controller.new(target)
+  var controller = new_controller()
   expect controller.decide(pumps_at(2, []), none, 5000) is none
   expect controller.decide(pumps_at(5, []), target, 0) is none
 }
 
 test "a top-up from before a stale minute is kept, and is expected to show sooner" {
-  var controller = Controller.new(target)
+  var controller = new_controller()
   _ = controller.decide(pumps_at(0, []), target, 8000)
   expect controller.decide(pumps_at(2, []), none, 0) is none
   expect controller.decide(pumps_at(10, []), target, 0) == nutrient(15)  // 5 L, and not 7 L
@@ -94,7 +125,7 @@ test "a top-up from before a stale minute is kept, and is expected to show soone
 
 // Shows one controller each reading for that many minutes. Returns its first pulse, and when.
 fn first_pulse(spells: [(Reading?, Int)]) -> (Int, Pulse)? {
-  var controller = Controller.new(target), pumps = pumps_at(0, [])
+  var controller = new_controller(), pumps = pumps_at(0, [])
   for (reading, minutes) in spells {
     for _ in 0..minutes {
       if controller.decide(pumps, reading, 0) is some(pulse) { return (pumps.now, pulse) }
@@ -142,7 +173,7 @@ test "accumulated error adds at most 12 µS/cm or 0.03 pH to a pulse" {
 }
 
 test "a large shortfall doesn't accumulate" {
-  var controller = Controller.new(target)
+  var controller = new_controller()
   _ = controller.decide(pumps_at(1, []), Reading { ec: 1359, ph: 6.01 }, 0)
   expect controller.ec_error == 0 and controller.ph_error == 0
   _ = controller.decide(pumps_at(2, []), Reading { ec: 1360, ph: 6.00 }, 0)

@@ -34,11 +34,13 @@ static Reading legacy_Smoother_smooth(Smoother *self, int64_t minute, Reading sa
   return (Reading){.ec = smoothed.ec, .ph = {.units = smoothed.ph}};
 }
 
-static OldController *legacy_OldController_start(Reading target, Amounts limits) {
+static OldController *legacy_OldController_start(Reading target, Amounts limits,
+                                                 int64_t mixing_minutes) {
   OldController *self = allocate_zeroed(sizeof(OldController));
   self->state.target = levels_of(target);
   self->state.limit_ml[PUMP_NUTRIENT] = limits.nutrient;
   self->state.limit_ml[PUMP_ACID] = limits.acid;
+  self->state.mixing_minutes = mixing_minutes;
   return self;
 }
 

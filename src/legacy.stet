@@ -1,5 +1,5 @@
 // The older controller's C code, which is in legacy/. legacy.c connects it to this port.
-import ./measures { Amounts, Minute, Pulse, Reading }
+import ./measures { Amounts, Minute, MixingMinutes, Pulse, Reading }
 
 // The old controller's sensor smoothing, which both controllers read through.
 pub foreign type Smoother
@@ -13,7 +13,11 @@ pub port Legacy {
   // Takes this minute's sample, and returns the smoothed reading.
   Smoother.smooth(edit self, minute: Minute, sample: Reading) -> Reading
 
-  OldController.start(target: Reading, limits: Amounts) -> OldController
+  OldController.start(
+    target: Reading,
+    limits: Amounts,
+    mixing_minutes: MixingMinutes,
+  ) -> OldController
 
   // Takes this minute's reading, or none if it's stale. It assumes that its pulse is run.
   OldController.decide(edit self, minute: Minute, reading: Reading?) -> Pulse?

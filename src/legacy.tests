@@ -35,7 +35,7 @@ const nutrient = Pulse { pump: :nutrient, ml: 10 }
 const acid = Pulse { pump: :acid, ml: 5 }
 
 fn old_controller() -> OldController {
-  OldController.start(target, Amounts { nutrient: 25, acid: 10 })
+  OldController.start(target, Amounts { nutrient: 25, acid: 10 }, 20)
 }
 
 fn first_pulse(minute: Minute, reading: Reading?) -> Pulse? {
@@ -72,7 +72,13 @@ test "the old controller keeps to its limits each day, and waits between the pum
 }
 
 // The old controller's rules, worked out from the list of its pulses so far.
-fn plain_pulse(given: [(Int, Pulse)], limits: Amounts, minute: Int, reading: Reading?) -> Pulse? {
+fn plain_pulse(
+  given: [(Int, Pulse)],
+  limits: Amounts,
+  mixing: Int,
+  minute: Int,
+  reading: Reading?,
+) -> Pulse? {
   seen = try reading
   if minute % 5 != 0 { return none }
 
@@ -81,7 +87,7 @@ fn plain_pulse(given: [(Int, Pulse)], limits: Amounts, minute: Int, reading: Rea
     (acid, seen.ph > 5.93, limits.acid),
   ] {
     today = given.count(((at, other)) => other == pulse and at / 1440 == minute / 1440)
-    must_wait = given.any(((at, other)) => other != pulse and minute - at < 20)
+    must_wait = given.any(((at, other)) => other != pulse and minute - at < mixing)
     if is_needed and not must_wait and (today + 1) * pulse.ml <= limit { return pulse }
   }
 
@@ -101,14 +107,16 @@ type Spells = List<(Sight, u8)> where it.size <= 12
 test "the old controller agrees with a plain version around midnight" (
   nutrient_limit: u8,
   acid_limit: u8,
+  mixing: MixingMinutes,
   spells: Spells,
 ) {
   limits = Amounts { nutrient: nutrient_limit, acid: acid_limit }
-  var controller = OldController.start(target, limits), given = List<(Int, Pulse)>(), minute = 1380
+  var controller = OldController.start(target, limits, mixing)
+  var given = List<(Int, Pulse)>(), minute = 1380
   for (sight, minutes) in spells {
     for _ in 0..minutes {
       pulse = controller.decide(minute, sight.reading)
-      expect pulse == plain_pulse(given, limits, minute, sight.reading)
+      expect pulse == plain_pulse(given, limits, mixing, minute, sight.reading)
       if pulse is some(ran) { given.push((minute, ran)) }
       minute += 1
     }
@@ -124,6 +132,6 @@ test "the old controller's counts start again even if it's stale at midnight" {
 }
 
 test "a limit that needs more than 32 bits reaches the C code whole" {
-  var controller = OldController.start(target, Amounts { nutrient: 1 << 32, acid: 1 << 32 })
+  var controller = OldController.start(target, Amounts { nutrient: 1 << 32, acid: 1 << 32 }, 20)
   expect controller.decide(0, low) == nutrient and controller.decide(20, high) == acid
 }

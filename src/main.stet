@@ -2,7 +2,7 @@
 // shadows it and then takes over.
 import cli
 import io
-import ./measures { Amounts, Ec, Minute, Ph, Reading, minutes_per_day }
+import ./measures { Amounts, Ec, Minute, MixingMinutes, Ph, Reading, TankProfile, minutes_per_day }
 import ./pumps { Pumps }
 import ./report { Interval, Report, Row }
 import ./rig { Rig, Setup }
@@ -28,6 +28,7 @@ data Options {
   acid_limit: Size = 150,      // the most acid in a day
   outages: List<Outage>,       // minutes in which the sensors give nothing
   top_ups: List<Minute>,       // when to fill the tank with water, besides 08:00 each day
+  mixing: MixingMinutes = 20,  // how long an addition takes to mix in
 }
 
 Options is cli.Cli {
@@ -40,7 +41,8 @@ Options is cli.Cli {
   nutrient_limit as "--nutrient-limit ML",
   acid_limit as "--acid-limit ML",
   outages as "--outage FROM-TO",
-  top_ups as "--top-up MINUTE"
+  top_ups as "--top-up MINUTE",
+  mixing as "--mixing MINUTES"
 }
 
 fn Options.minutes(self) -> Size { Int(@days) * minutes_per_day }
@@ -61,10 +63,11 @@ fn read_options() -> Options {
 }
 
 fn compare(options: Options, print: fn([u8]) fails io.Error) {
-  // The rules are kept for the limits, the targets and the takeover that the grower gave.
+  // The rules are kept for the tank, the limits, the targets and the takeover that the grower gave.
   claim before Rig.new(setup, takeover) {
     setup.limits == Amounts { nutrient: options.nutrient_limit, acid: options.acid_limit }
       and setup.target == Reading { ec: options.target_ec, ph: options.target_ph }
+      and setup.profile.mixing_minutes == options.mixing
       and (takeover is none or takeover == options.takeover)
   }
 
@@ -82,6 +85,7 @@ fn compare(options: Options, print: fn([u8]) fails io.Error) {
   }
 
   setup = Setup {
+    profile: TankProfile { mixing_minutes: options.mixing },
     start: Reading { ec: options.start_ec, ph: options.start_ph },
     target: Reading { ec: options.target_ec, ph: options.target_ph },
     limits: Amounts { nutrient: options.nutrient_limit, acid: options.acid_limit },

@@ -90,6 +90,9 @@ test "a bad option is refused, and nothing runs" {
     ("--takeover 0 --every 0", "--every must be at least 1"),
     ("--takeover 0 --target-ph 14.01", "--target-ph must be 0 to 14"),
     ("--takeover 0 --acid-limit -1", "--acid-limit must be at least 0"),
+    ("--takeover 0 --mixing 9", "--mixing must be 10 to 60"),
+    ("--takeover 0 --mixing 61", "--mixing must be 10 to 60"),
+    ("--takeover 0 --mixing 20.5", "--mixing"),
   )
   expect run(arguments) == 2 and Stdout.out == ""
   expect Log.lines.any(line => line.contains(complaint))

@@ -6,7 +6,7 @@ pub type Minute = Size
 pub const minutes_per_day = 1440
 
 // How long it takes for anything that's poured in to mix through the tank.
-pub const mixing_minutes = 20
+pub type MixingMinutes = Int where 10 <= it <= 60
 
 // Conductivity in µS/cm, which stands for the strength of the nutrients. The ranges are the
 // probes'.
@@ -27,6 +27,9 @@ pub table Pump | steps_per_ml: Int {
   nutrient     | 4
   acid         | 1
 }
+
+// What the grower says about their tank.
+pub data TankProfile { mixing_minutes: MixingMinutes }
 
 // A pump moves 1 mL a second, and a pulse has to fit in its minute.
 pub type PulseMl = Int where 1 <= it <= 60

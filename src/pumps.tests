@@ -2,7 +2,7 @@ fn Pumps.wait_until(edit self, minute: Minute) {
   while @now < minute { @pass_minute() }
 }
 
-fn small_pumps() -> Pumps { Pumps.new(Amounts { nutrient: 50, acid: 20 }) }
+fn small_pumps() -> Pumps { Pumps.new(Amounts { nutrient: 50, acid: 20 }, 20) }
 
 test "a dose comes off its own pump's allowance, until midnight" {
   var pumps = small_pumps()
@@ -26,4 +26,14 @@ test "the other pump waits for 20 minutes after the latest dose, even past midni
   expect pumps.allowance(:nutrient) == 0
   pumps.pass_minute()
   expect pumps.allowance(:nutrient) == 50
+}
+
+test "the other pump waits for just the mixing period that was given" {
+  mixing = each(10..=60)
+  var pumps = Pumps.new(Amounts { nutrient: 50, acid: 20 }, mixing)
+  pumps.run(Pulse { pump: :nutrient, ml: 1 })
+  pumps.wait_until(mixing - 1)
+  expect pumps.allowance(:acid) == 0
+  pumps.pass_minute()
+  expect pumps.allowance(:acid) == 20
 }

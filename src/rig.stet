@@ -1,11 +1,11 @@
 // One tank with its pumps, its probes and both controllers, run a minute at a time.
 import ./controller { Controller }
 import ./legacy { Legacy, OldController, Smoother }
-import ./measures { Amounts, Minute, Pulse, Reading, WaterMl, day_of }
+import ./measures { Amounts, Minute, Pulse, Reading, TankProfile, WaterMl, day_of }
 import ./pumps { Dose, Pumps, given_on }
 import ./tank { Tank }
 
-pub data Setup { start: Reading, target: Reading, limits: Amounts }
+pub data Setup { profile: TankProfile, start: Reading, target: Reading, limits: Amounts }
 
 // What the world does in one minute.
 pub data Events { is_stale: Bool = false, is_top_up: Bool = false }
@@ -41,16 +41,18 @@ pub type Rig {
 pub fn Rig.new(setup: Setup, takeover: Minute?) -> Rig {
   claim result.pumps.limits == setup.limits and result.pumps.doses.is_empty()
   claim result.pumps.now == 0 and result.takeover == takeover
-  claim identical(result.new_controller, Controller.new(setup.target))
-  claim Legacy.start(setup.target, setup.limits) called
+  claim result.pumps.mixing_minutes == setup.profile.mixing_minutes
+  claim result.tank.profile == setup.profile
+  claim identical(result.new_controller, Controller.new(setup.profile, setup.target))
+  claim Legacy.start(setup.target, setup.limits, setup.profile.mixing_minutes) called
 
   Rig {
-    pumps: Pumps.new(setup.limits),
+    pumps: Pumps.new(setup.limits, setup.profile.mixing_minutes),
     takeover,
-    tank: Tank.new(setup.start),
+    tank: Tank.new(setup.profile, setup.start),
     smoother: Smoother.new(),
-    old_controller: OldController.start(setup.target, setup.limits),
-    new_controller: Controller.new(setup.target),
+    old_controller: OldController.start(setup.target, setup.limits, setup.profile.mixing_minutes),
+    new_controller: Controller.new(setup.profile, setup.target),
   }
 }
 
@@ -68,6 +70,7 @@ pub fn Rig.step(edit self, events: Events) -> Step {
   claim before Tank.pour(_, _) { Tank.pass_minute never called }
 
   claim @pumps.limits == old @pumps.limits and @takeover == old @takeover
+  claim @pumps.mixing_minutes == old @pumps.mixing_minutes and @tank.profile == old @tank.profile
   claim if succeeds {
     @pumps.now == old @pumps.now + 1 and Tank.pass_minute.calls.size == 1
   }

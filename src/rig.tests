@@ -1,7 +1,9 @@
+import ./fixtures { usual_tank }
 import ./measures { Ph }
 import ./schedule { Outage, Schedule }
 
 const weak_tank = Setup {
+  profile: usual_tank,
   start: Reading { ec: 1100, ph: 6.50 },
   target: Reading { ec: 1400, ph: 5.90 },
   limits: Amounts { nutrient: 200, acid: 150 },
@@ -75,6 +77,14 @@ test "the acid waits for the old controller's last nutrient to mix" {
     == [(0, :nutrient), (5, :nutrient), (10, :nutrient), (30, :acid)]
 }
 
+test "the acid waits across the takeover for the grower's mixing period, and then for a check" {
+  (mixing_minutes, first_acid) = each((10, 20), (11, 25), (47, 60), (60, 70))
+  profile = TankProfile { ..usual_tank, mixing_minutes }
+  var rig = Rig.new(Setup { ..weak_tank, profile, limits: Amounts { nutrient: 30, acid: 15 } }, 11)
+  _ = rig.run_for(90)
+  expect rig.pumps.doses.map(dose => dose.minute) == [0, 5, 10, first_acid]
+}
+
 test "the smoothing goes on after the takeover, and the old decisions don't" {
   var rig = Rig.new(weak_tank, 10)
   steps = rig.run_for(30)
@@ -144,13 +154,15 @@ fn Rig.run_spells(edit self, spells: [Spell]) -> List<Step> {
 }
 
 // Checks a run by the spec's words alone, without the pumps' log.
-fn expect_rules_hold(first_minute: Int, steps: [Step], limits: Amounts) {
+fn expect_rules_hold(first_minute: Int, steps: [Step], limits: Amounts, mixing: Int) {
   var pulses = List<(Int, Pulse)>()
   for index, step in steps {
     minute = first_minute + index
     if step.ran is some(pulse) {
       expect step.reading is not none
-      expect pulses.all(((earlier, other)) => other.pump == pulse.pump or minute - earlier >= 20)
+      expect pulses.all(
+        ((earlier, other)) => other.pump == pulse.pump or minute - earlier >= mixing
+      )
       pulses.push((minute, pulse))
     }
 
@@ -166,6 +178,7 @@ fn expect_rules_hold(first_minute: Int, steps: [Step], limits: Amounts) {
 }
 
 test "the rules hold around midnight, whenever the takeover, the outages and the top-ups come" (
+  profile: TankProfile,
   start: Reading,
   target: Reading,
   nutrient: u8,
@@ -174,7 +187,7 @@ test "the rules hold around midnight, whenever the takeover, the outages and the
   spells: Spells,
 ) {
   limits = Amounts { nutrient, acid }
-  var rig = Rig.new(Setup { start, target, limits }, 1380 + Int(takeover))
+  var rig = Rig.new(Setup { profile, start, target, limits }, 1380 + Int(takeover))
 
   // Skip to 23:00, so that the first doses come near midnight.
   for _ in 0..1380 {
@@ -183,7 +196,7 @@ test "the rules hold around midnight, whenever the takeover, the outages and the
   }
 
   steps = rig.run_spells(spells) + rig.run_for(120)
-  expect_rules_hold(1380, steps, limits)
+  expect_rules_hold(1380, steps, limits, profile.mixing_minutes)
 }
 
 type DrunkMinutes = Int where 0 <= it <= 1440
@@ -269,6 +282,9 @@ test "a low tank overshoots a little after an outage, but no more than with no h
   timetable = Schedule { outages: [Outage { from: 12, to: 3300 }] }
   var rig = Rig.new(weak_tank, 0)
   for minute in 0..3300 { _ = rig.step(timetable.events(minute)) }
-  if each(false, true) { rig.new_controller = Controller.new(weak_tank.target) }
+  if each(false, true) {
+    rig.new_controller = Controller.new(usual_tank, weak_tank.target)
+  }
+
   expect highest_ec(rig.run_for(60)) == 1422
 }

@@ -1,8 +1,6 @@
 // A simple model of the tank, its plants and its probes. The controllers never see inside it.
 import random
-import ./measures {
-  Minute, Ph, Pulse, Pump, Reading, WaterMl, fresh_water, mixing_minutes, tank_ml,
-}
+import ./measures { Minute, Ph, Pulse, Pump, Reading, TankProfile, WaterMl, fresh_water, tank_ml }
 
 // An addition takes this long to reach the probes, and then blends in evenly until the mixing
 // period is over.
@@ -22,13 +20,16 @@ type Liquid = dose(Pump) | water
 type Addition { liquid: Liquid, ml: F64, age: Size = 0 }
 
 pub type Tank {
+  pub readonly profile: TankProfile,
   ec: F64,
   ph: F64,
   level_ml: WaterMl = tank_ml,  // Doses are too small to change it.
   mixing: List<Addition> = [],
 }
 
-pub fn Tank.new(start: Reading) -> Tank { Tank { ec: F64(start.ec), ph: F64(start.ph) } }
+pub fn Tank.new(profile: TankProfile, start: Reading) -> Tank {
+  Tank { profile, ec: F64(start.ec), ph: F64(start.ph) }
+}
 
 pub fn Tank.pour(edit self, pulse: Pulse) {
   @mixing.push(Addition { liquid: :dose(pulse.pump), ml: F64(pulse.ml) })
@@ -48,10 +49,10 @@ pub fn Tank.pass_minute(edit self) {
 
   for edit addition in @mixing { addition.age += 1 }
   for addition in @mixing.filter(addition => addition.age > travel_minutes) {
-    @blend(addition.liquid, addition.ml / F64(mixing_minutes - travel_minutes))
+    @blend(addition.liquid, addition.ml / F64(@profile.mixing_minutes - travel_minutes))
   }
 
-  @mixing.retain(addition => addition.age < mixing_minutes)
+  @mixing.retain(addition => addition.age < @profile.mixing_minutes)
 
   @level_ml -= drunk_ml_per_minute
   @ec -= @ec * (nutrient_appetite - 1.0) * F64(drunk_ml_per_minute) / F64(@level_ml)

@@ -1,4 +1,8 @@
-fn full_tank() -> Tank { Tank.new(Reading { ec: 1400, ph: 5.90 }) }
+import ./fixtures { usual_tank }
+
+fn full_tank(profile: TankProfile = usual_tank) -> Tank {
+  Tank.new(profile, Reading { ec: 1400, ph: 5.90 })
+}
 
 fn after(take tank: Tank, minutes: Int) -> Tank {
   for _ in 0..minutes { tank.pass_minute() }
@@ -6,11 +10,11 @@ fn after(take tank: Tank, minutes: Int) -> Tank {
 }
 
 // Returns how far a pulse has moved the EC and the pH, in steps, beside a tank that had none.
-fn effect(pulse: Pulse, minutes: Int) -> (F64, F64) {
-  var tank = full_tank()
+fn effect(pulse: Pulse, minutes: Int, profile: TankProfile = usual_tank) -> (F64, F64) {
+  var tank = full_tank(profile)
   tank.pour(pulse)
   dosed = after(tank, minutes)
-  plain = after(full_tank(), minutes)
+  plain = after(full_tank(profile), minutes)
   ((dosed.ec - plain.ec).round(), ((dosed.ph - plain.ph) * 100.0).round())
 }
 
@@ -20,6 +24,15 @@ test "a dose is unseen for 5 minutes, and has all mixed in after 20" {
   expect effect(nutrient, 10) == (20.0, 0.0)
   expect effect(nutrient, each(20, 40)) == (60.0, 0.0)
   expect effect(Pulse { pump: :acid, ml: 15 }, 20) == (0.0, -15.0)
+}
+
+test "a dose blends in evenly over the rest of any mixing period" {
+  nutrient = Pulse { pump: :nutrient, ml: 15 }
+  (mixing_minutes, one_fifth) = each((10, 6), (60, 16))
+  profile = TankProfile { ..usual_tank, mixing_minutes }
+  expect effect(nutrient, 5, profile) == (0.0, 0.0)
+  expect effect(nutrient, one_fifth, profile) == (12.0, 0.0)
+  expect effect(nutrient, mixing_minutes + each(0, 10), profile) == (60.0, 0.0)
 }
 
 test "in a day the plants drink 10 L, lower the EC and raise the pH" {
@@ -51,6 +64,6 @@ test "a sample is close to the truth, even at the ends of the probes' ranges" (
   start: Reading,
   minute: Minute,
 ) {
-  sample = Tank.new(start).sample(minute)
+  sample = Tank.new(usual_tank, start).sample(minute)
   expect (sample.ec - start.ec).abs() <= 8 and (sample.ph.units - start.ph.units).abs() <= 2
 }
