@@ -6,17 +6,16 @@
 #define EC_MARGIN 10
 #define PH_MARGIN 3
 
-static const int32_t pulse_ml[PUMP_COUNT] = {[PUMP_NUTRIENT] = 10, [PUMP_ACID] = 5};
-
 static bool try_pump(struct controller *controller, int64_t minute, enum pump pump,
                      struct pulse *pulse) {
   enum pump other = pump == PUMP_NUTRIENT ? PUMP_ACID : PUMP_NUTRIENT;
+  int32_t ml = controller->pulse_ml[pump];
   if (minute < controller->mixed_at[other]) return false;
-  if (controller->used_ml[pump] + pulse_ml[pump] > controller->limit_ml[pump]) return false;
+  if (controller->used_ml[pump] + ml > controller->limit_ml[pump]) return false;
 
-  controller->used_ml[pump] += pulse_ml[pump];
+  controller->used_ml[pump] += ml;
   controller->mixed_at[pump] = minute + controller->mixing_minutes;
-  *pulse = (struct pulse){.pump = pump, .ml = pulse_ml[pump]};
+  *pulse = (struct pulse){.pump = pump, .ml = ml};
   return true;
 }
 

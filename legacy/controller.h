@@ -12,11 +12,12 @@ struct pulse {
   int32_t ml;
 };
 
-/* Set the first three fields, and zero the rest. */
+/* Set the first four fields, and zero the rest. */
 struct controller {
   struct levels target;
   int64_t limit_ml[PUMP_COUNT];
   int64_t mixing_minutes;
+  int32_t pulse_ml[PUMP_COUNT];
 
   int64_t day;
   int64_t used_ml[PUMP_COUNT];

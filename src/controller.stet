@@ -1,7 +1,7 @@
 // The new dosing decisions. They rest on the doses that the pumps really gave, and never on what
 // this controller asked for, so it works the same way in the shadow and in charge.
 import ./measures {
-  Minute, Pulse, PulseMl, Pump, Reading, TankProfile, WaterMl, fresh_water, tank_ml,
+  FixedPulses, Minute, Pulse, PulseMl, Pump, Reading, TankProfile, WaterMl, fresh_water, tank_ml,
 }
 import ./pumps { Pumps }
 import ./unseen { TopUp }
@@ -15,12 +15,18 @@ const trim_minutes = 240
 data Tuning {
   margin: Int,    // A demand for fewer steps is left alone, since it may be noise.
   max_trim: Int,  // The most steps that accumulated error can add to a demand.
-  max_pulse: PulseMl,
 }
 
 table tuning(pump: Pump) -> Tuning {
-  :nutrient => Tuning { margin: 20, max_trim: 12, max_pulse: 30 }
-  :acid     => Tuning { margin: 5, max_trim: 3, max_pulse: 15 }
+  :nutrient => Tuning { margin: 20, max_trim: 12 }
+  :acid     => Tuning { margin: 5, max_trim: 3 }
+}
+
+fn largest_pulse(pump: Pump, fixed: FixedPulses) -> PulseMl {
+  match pump {
+    :nutrient => 3 * fixed.nutrient
+    :acid => 3 * fixed.acid
+  }
 }
 
 // Returns how many steps this pump has to move one reading to reach the other. It's negative if
@@ -43,6 +49,7 @@ fn accumulate(pump: Pump, error: Int, shortfall: Int) -> Int {
 
 pub type Controller {
   profile: TankProfile,
+  fixed_pulses: FixedPulses,
   target: Reading,
   top_ups: List<TopUp> = [],
   last_stale: Minute? = none,
@@ -51,12 +58,16 @@ pub type Controller {
 }
   claim 0 <= @ec_error <= 12 * trim_minutes and 0 <= @ph_error <= 3 * trim_minutes
 
-pub fn Controller.new(profile: TankProfile, target: Reading) -> Controller {
-  claim result.profile == profile
+pub fn Controller.new(
+  profile: TankProfile,
+  fixed_pulses: FixedPulses,
+  target: Reading,
+) -> Controller {
+  claim result.profile == profile and result.fixed_pulses == fixed_pulses
   claim result.target == target and result.top_ups.is_empty() and result.last_stale is none
   claim result.ec_error == 0 and result.ph_error == 0
 
-  Controller { profile, target }
+  Controller { profile, fixed_pulses, target }
 }
 
 // Call this once a minute, with none for a stale reading, and the water added in that minute.
@@ -104,8 +115,8 @@ pub fn Controller.decide(edit self, pumps: Pumps, reading: Reading?, water_ml: W
   claim if result is some(pulse) and reading is some(seen) {
     short = @steps_short(pulse.pump, pumps, seen)
     match pulse.pump {
-      :nutrient => 4 * pulse.ml <= short + 12 and pulse.ml <= 30
-      :acid => pulse.ml <= short + 3 and pulse.ml <= 15
+      :nutrient => 4 * pulse.ml <= short + 12 and pulse.ml <= 3 * @fixed_pulses.nutrient
+      :acid => pulse.ml <= short + 3 and pulse.ml <= 3 * @fixed_pulses.acid
     }
   }
 
@@ -113,7 +124,7 @@ pub fn Controller.decide(edit self, pumps: Pumps, reading: Reading?, water_ml: W
   // far as one pulse and its pump's allowance can. The acid only gives way to the nutrient.
   claim if reading is some(seen) and pumps.now % 5 == 0 {
     short = @steps_short(:nutrient, pumps, seen) + @ec_error / 240
-    due = min(short / 4, min(30, pumps.allowance(:nutrient)))
+    due = min(short / 4, min(3 * @fixed_pulses.nutrient, pumps.allowance(:nutrient)))
     if short >= 20 and due > 0 {
       result is some(pulse) and pulse.pump == :nutrient and pulse.ml >= due
     }
@@ -121,7 +132,7 @@ pub fn Controller.decide(edit self, pumps: Pumps, reading: Reading?, water_ml: W
 
   claim if reading is some(seen) and pumps.now % 5 == 0 {
     short = @steps_short(:acid, pumps, seen) + @ph_error / 240
-    due = min(short, min(15, pumps.allowance(:acid)))
+    due = min(short, min(3 * @fixed_pulses.acid, pumps.allowance(:acid)))
     if short >= 5 and due > 0 {
       result is some(pulse) and (pulse.pump == :nutrient or pulse.ml >= due)
     }
@@ -146,7 +157,7 @@ pub fn Controller.decide(edit self, pumps: Pumps, reading: Reading?, water_ml: W
     }
   }
 
-  claim @target == old @target and @profile == old @profile
+  claim @target == old @target and @profile == old @profile and @fixed_pulses == old @fixed_pulses
   claim if result is some(pulse) { pulse.ml <= pumps.allowance(pulse.pump) }
 
   @top_ups.retain(top_up => not top_up.is_seen(@profile, pumps.now))
@@ -163,8 +174,8 @@ pub fn Controller.decide(edit self, pumps: Pumps, reading: Reading?, water_ml: W
   @ph_error = accumulate(:acid, @ph_error, ph_shortfall)
 
   if pumps.now % check_minutes != 0 { return none }
-  pulse_for(:nutrient, ec_shortfall + @ec_error / trim_minutes, pumps)
-    else pulse_for(:acid, ph_shortfall + @ph_error / trim_minutes, pumps)
+  @pulse_for(:nutrient, ec_shortfall + @ec_error / trim_minutes, pumps)
+    else @pulse_for(:acid, ph_shortfall + @ph_error / trim_minutes, pumps)
 }
 
 // The estimate that the claims judge a pulse by. It has its own numbers and shares no code with
@@ -196,8 +207,8 @@ fn Controller.shortfall(self, pump: Pump, pumps: Pumps, reading: Reading) -> Int
 }
 
 // Returns a pulse that moves the reading by up to `demand` steps, if one is needed and allowed.
-fn pulse_for(pump: Pump, demand: Int, pumps: Pumps) -> Pulse? {
-  most = min(tuning(pump).max_pulse, pumps.allowance(pump))
+fn Controller.pulse_for(self, pump: Pump, demand: Int, pumps: Pumps) -> Pulse? {
+  most = min(largest_pulse(pump, @fixed_pulses), pumps.allowance(pump))
   if demand < tuning(pump).margin or most == 0 { return none }
   Pulse { pump, ml: min(demand / pump.steps_per_ml, most) }
 }

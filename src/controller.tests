@@ -1,4 +1,4 @@
-import ./fixtures { usual_tank }
+import ./fixtures { usual_pulses, usual_tank }
 import ./measures { Amounts, Minute }
 
 const target = Reading { ec: 1400, ph: 5.90 }
@@ -7,7 +7,7 @@ fn nutrient(ml: PulseMl) -> Pulse { Pulse { pump: :nutrient, ml } }
 fn acid(ml: PulseMl) -> Pulse { Pulse { pump: :acid, ml } }
 
 fn new_controller(profile: TankProfile = usual_tank) -> Controller {
-  Controller.new(profile, target)
+  Controller.new(profile, usual_pulses, target)
 }
 
 // Returns pumps that gave these pulses at minute 0, and have been idle until `now`.
@@ -41,6 +41,12 @@ test "a pulse is sized to the shortfall, every five minutes, with the nutrient f
   expect decision(5, [], Reading { ec: 1400, ph: 14 }) == acid(15)
   expect decision(6, [], Reading { ec: 0, ph: 14 }) is none
   expect decision(5, [], none) is none
+}
+
+test "the largest pulse is three times the old controller's, for each pump" {
+  var controller = Controller.new(usual_tank, FixedPulses { nutrient: 1, acid: 16 }, target)
+  expect controller.decide(pumps_at(0, []), Reading { ec: 0, ph: 14 }, 0) == nutrient(3)
+  expect controller.decide(pumps_at(5, []), Reading { ec: 1400, ph: 14 }, 0) == acid(48)
 }
 
 test "a dose that's still mixing isn't given again" {

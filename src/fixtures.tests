@@ -1,4 +1,5 @@
 // The command's defaults, for the tests of its parts.
-import ./measures { TankProfile }
+import ./measures { FixedPulses, TankProfile }
 
+pub const usual_pulses = FixedPulses { nutrient: 10, acid: 5 }
 pub const usual_tank = TankProfile { mixing_minutes: 20 }

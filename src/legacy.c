@@ -35,12 +35,14 @@ static Reading legacy_Smoother_smooth(Smoother *self, int64_t minute, Reading sa
 }
 
 static OldController *legacy_OldController_start(Reading target, Amounts limits,
-                                                 int64_t mixing_minutes) {
+                                                 int64_t mixing_minutes, FixedPulses pulses) {
   OldController *self = allocate_zeroed(sizeof(OldController));
   self->state.target = levels_of(target);
   self->state.limit_ml[PUMP_NUTRIENT] = limits.nutrient;
   self->state.limit_ml[PUMP_ACID] = limits.acid;
   self->state.mixing_minutes = mixing_minutes;
+  self->state.pulse_ml[PUMP_NUTRIENT] = (int32_t)pulses.nutrient;
+  self->state.pulse_ml[PUMP_ACID] = (int32_t)pulses.acid;
   return self;
 }
 

@@ -1,5 +1,5 @@
 // The older controller's C code, which is in legacy/. legacy.c connects it to this port.
-import ./measures { Amounts, Minute, MixingMinutes, Pulse, Reading }
+import ./measures { Amounts, FixedPulses, Minute, MixingMinutes, Pulse, Reading }
 
 // The old controller's sensor smoothing, which both controllers read through.
 pub foreign type Smoother
@@ -17,6 +17,7 @@ pub port Legacy {
     target: Reading,
     limits: Amounts,
     mixing_minutes: MixingMinutes,
+    pulses: FixedPulses,
   ) -> OldController
 
   // Takes this minute's reading, or none if it's stale. It assumes that its pulse is run.

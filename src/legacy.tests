@@ -1,4 +1,5 @@
 // These tests call the real C code.
+import ./fixtures { usual_pulses }
 
 const low = Reading { ec: 1000, ph: 6.00 }
 const high = Reading { ec: 1400, ph: 6.40 }
@@ -35,7 +36,7 @@ const nutrient = Pulse { pump: :nutrient, ml: 10 }
 const acid = Pulse { pump: :acid, ml: 5 }
 
 fn old_controller() -> OldController {
-  OldController.start(target, Amounts { nutrient: 25, acid: 10 }, 20)
+  OldController.start(target, Amounts { nutrient: 25, acid: 10 }, 20, usual_pulses)
 }
 
 fn first_pulse(minute: Minute, reading: Reading?) -> Pulse? {
@@ -76,6 +77,7 @@ fn plain_pulse(
   given: [(Int, Pulse)],
   limits: Amounts,
   mixing: Int,
+  pulses: FixedPulses,
   minute: Int,
   reading: Reading?,
 ) -> Pulse? {
@@ -83,8 +85,8 @@ fn plain_pulse(
   if minute % 5 != 0 { return none }
 
   for (pulse, is_needed, limit) in [
-    (nutrient, seen.ec < 1390, limits.nutrient),
-    (acid, seen.ph > 5.93, limits.acid),
+    (Pulse { pump: :nutrient, ml: pulses.nutrient }, seen.ec < 1390, limits.nutrient),
+    (Pulse { pump: :acid, ml: pulses.acid }, seen.ph > 5.93, limits.acid),
   ] {
     today = given.count(((at, other)) => other == pulse and at / 1440 == minute / 1440)
     must_wait = given.any(((at, other)) => other != pulse and minute - at < mixing)
@@ -108,15 +110,16 @@ test "the old controller agrees with a plain version around midnight" (
   nutrient_limit: u8,
   acid_limit: u8,
   mixing: MixingMinutes,
+  pulses: FixedPulses,
   spells: Spells,
 ) {
   limits = Amounts { nutrient: nutrient_limit, acid: acid_limit }
-  var controller = OldController.start(target, limits, mixing)
+  var controller = OldController.start(target, limits, mixing, pulses)
   var given = List<(Int, Pulse)>(), minute = 1380
   for (sight, minutes) in spells {
     for _ in 0..minutes {
       pulse = controller.decide(minute, sight.reading)
-      expect pulse == plain_pulse(given, limits, mixing, minute, sight.reading)
+      expect pulse == plain_pulse(given, limits, mixing, pulses, minute, sight.reading)
       if pulse is some(ran) { given.push((minute, ran)) }
       minute += 1
     }
@@ -132,6 +135,7 @@ test "the old controller's counts start again even if it's stale at midnight" {
 }
 
 test "a limit that needs more than 32 bits reaches the C code whole" {
-  var controller = OldController.start(target, Amounts { nutrient: 1 << 32, acid: 1 << 32 }, 20)
+  var controller =
+    OldController.start(target, Amounts { nutrient: 1 << 32, acid: 1 << 32 }, 20, usual_pulses)
   expect controller.decide(0, low) == nutrient and controller.decide(20, high) == acid
 }

@@ -65,6 +65,15 @@ test "both controllers work from the start and the target that were given" {
   expect Stdout.out.contains("*      0   1 00:00  {row}\n")
 }
 
+test "both controllers work from the pulses that were given" {
+  (start, row) = each(
+    ("--start-ec 1100", "1102  6.51  nutrient 20 mL    1102  6.51  (nutrient 60 mL)"),
+    ("--start-ec 1400", "1402  6.51  acid 2 mL         1402  6.51  (acid 6 mL)"),
+  )
+  expect run("--takeover 5 --nutrient-pulse 20 --acid-pulse 2 {start}") == 0
+  expect Stdout.out.contains("*      0   1 00:00  {row}\n")
+}
+
 test "every extra top-up is poured, even in an outage" {
   // The plants drink 7 mL a minute.
   expect run("--takeover 0 --top-up 700 --top-up 100 --outage 650-750") == 0
@@ -93,6 +102,10 @@ test "a bad option is refused, and nothing runs" {
     ("--takeover 0 --mixing 9", "--mixing must be 10 to 60"),
     ("--takeover 0 --mixing 61", "--mixing must be 10 to 60"),
     ("--takeover 0 --mixing 20.5", "--mixing"),
+    ("--takeover 0 --nutrient-pulse 0", "--nutrient-pulse must be 1 to 20"),
+    ("--takeover 0 --nutrient-pulse 21", "--nutrient-pulse must be 1 to 20"),
+    ("--takeover 0 --acid-pulse 21", "--acid-pulse must be 1 to 20"),
+    ("--takeover 0 --acid-pulse 2.5", "--acid-pulse"),
   )
   expect run(arguments) == 2 and Stdout.out == ""
   expect Log.lines.any(line => line.contains(complaint))

@@ -36,6 +36,10 @@ pub type PulseMl = Int where 1 <= it <= 60
 
 pub data Pulse { pump: Pump, ml: PulseMl }
 
+// The old controller's pulses. The new one's can be three times as large.
+pub type FixedMl = Int where 1 <= it <= 20
+pub data FixedPulses { nutrient: FixedMl, acid: FixedMl }
+
 // An amount in mL for each pump.
 pub data Amounts { nutrient: Size = 0, acid: Size = 0 }
 

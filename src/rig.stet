@@ -1,11 +1,17 @@
 // One tank with its pumps, its probes and both controllers, run a minute at a time.
 import ./controller { Controller }
 import ./legacy { Legacy, OldController, Smoother }
-import ./measures { Amounts, Minute, Pulse, Reading, TankProfile, WaterMl, day_of }
+import ./measures { Amounts, FixedPulses, Minute, Pulse, Reading, TankProfile, WaterMl, day_of }
 import ./pumps { Dose, Pumps, given_on }
 import ./tank { Tank }
 
-pub data Setup { profile: TankProfile, start: Reading, target: Reading, limits: Amounts }
+pub data Setup {
+  profile: TankProfile,
+  fixed_pulses: FixedPulses,
+  start: Reading,
+  target: Reading,
+  limits: Amounts,
+}
 
 // What the world does in one minute.
 pub data Events { is_stale: Bool = false, is_top_up: Bool = false }
@@ -43,16 +49,23 @@ pub fn Rig.new(setup: Setup, takeover: Minute?) -> Rig {
   claim result.pumps.now == 0 and result.takeover == takeover
   claim result.pumps.mixing_minutes == setup.profile.mixing_minutes
   claim result.tank.profile == setup.profile
-  claim identical(result.new_controller, Controller.new(setup.profile, setup.target))
-  claim Legacy.start(setup.target, setup.limits, setup.profile.mixing_minutes) called
+  claim identical(
+    result.new_controller,
+    Controller.new(setup.profile, setup.fixed_pulses, setup.target),
+  )
+  claim Legacy.start(
+    setup.target, setup.limits, setup.profile.mixing_minutes, setup.fixed_pulses,
+  ) called
 
   Rig {
     pumps: Pumps.new(setup.limits, setup.profile.mixing_minutes),
     takeover,
     tank: Tank.new(setup.profile, setup.start),
     smoother: Smoother.new(),
-    old_controller: OldController.start(setup.target, setup.limits, setup.profile.mixing_minutes),
-    new_controller: Controller.new(setup.profile, setup.target),
+    old_controller: OldController.start(
+      setup.target, setup.limits, setup.profile.mixing_minutes, setup.fixed_pulses,
+    ),
+    new_controller: Controller.new(setup.profile, setup.fixed_pulses, setup.target),
   }
 }
 

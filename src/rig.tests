@@ -1,9 +1,10 @@
-import ./fixtures { usual_tank }
+import ./fixtures { usual_pulses, usual_tank }
 import ./measures { Ph }
 import ./schedule { Outage, Schedule }
 
 const weak_tank = Setup {
   profile: usual_tank,
+  fixed_pulses: usual_pulses,
   start: Reading { ec: 1100, ph: 6.50 },
   target: Reading { ec: 1400, ph: 5.90 },
   limits: Amounts { nutrient: 200, acid: 150 },
@@ -179,6 +180,7 @@ fn expect_rules_hold(first_minute: Int, steps: [Step], limits: Amounts, mixing: 
 
 test "the rules hold around midnight, whenever the takeover, the outages and the top-ups come" (
   profile: TankProfile,
+  fixed_pulses: FixedPulses,
   start: Reading,
   target: Reading,
   nutrient: u8,
@@ -187,7 +189,7 @@ test "the rules hold around midnight, whenever the takeover, the outages and the
   spells: Spells,
 ) {
   limits = Amounts { nutrient, acid }
-  var rig = Rig.new(Setup { profile, start, target, limits }, 1380 + Int(takeover))
+  var rig = Rig.new(Setup { profile, fixed_pulses, start, target, limits }, 1380 + Int(takeover))
 
   // Skip to 23:00, so that the first doses come near midnight.
   for _ in 0..1380 {
@@ -283,7 +285,7 @@ test "a low tank overshoots a little after an outage, but no more than with no h
   var rig = Rig.new(weak_tank, 0)
   for minute in 0..3300 { _ = rig.step(timetable.events(minute)) }
   if each(false, true) {
-    rig.new_controller = Controller.new(usual_tank, weak_tank.target)
+    rig.new_controller = Controller.new(usual_tank, usual_pulses, weak_tank.target)
   }
 
   expect highest_ec(rig.run_for(60)) == 1422
