@@ -1,7 +1,8 @@
 // The new dosing decisions. They rest on the doses that the pumps really gave, and never on what
 // this controller asked for, so it works the same way in the shadow and in charge.
 import ./measures {
-  FixedPulses, Minute, Pulse, PulseMl, Pump, Reading, TankProfile, WaterMl, fresh_water, tank_ml,
+  FixedPulses, LevelMl, Minute, Pulse, PulseMl, Pump, Reading, TankProfile, WaterMl, fresh_water,
+  tank_ml,
 }
 import ./pumps { Pumps }
 import ./unseen { TopUp }
@@ -70,8 +71,15 @@ pub fn Controller.new(
   Controller { profile, fixed_pulses, target }
 }
 
-// Call this once a minute, with none for a stale reading, and the water added in that minute.
-pub fn Controller.decide(edit self, pumps: Pumps, reading: Reading?, water_ml: WaterMl) -> Pulse? {
+// Call this once a minute, with none for a stale reading, the water added in that minute, and the
+// tank's level with that water in it.
+pub fn Controller.decide(
+  edit self,
+  pumps: Pumps,
+  reading: Reading?,
+  water_ml: WaterMl,
+  level_ml: LevelMl,
+) -> Pulse? {
   // **No catch-up.** A stale minute gives no pulse, and leaves none owed for later.
   claim if reading is none {
     result is none
@@ -85,13 +93,13 @@ pub fn Controller.decide(edit self, pumps: Pumps, reading: Reading?, water_ml: W
 
   // **Accumulated error.** A small shortfall adds to it, and a small surplus pays it off.
   claim if reading is some(seen) {
-    short = @steps_short(:nutrient, pumps, seen)
+    short = @steps_short(:nutrient, pumps, seen, level_ml)
     added = if -40 <= short <= 40 { short } else { 0 }
     @ec_error == max(0, min(old @ec_error + added, 12 * 240))
   }
 
   claim if reading is some(seen) {
-    short = @steps_short(:acid, pumps, seen)
+    short = @steps_short(:acid, pumps, seen, level_ml)
     added = if -10 <= short <= 10 { short } else { 0 }
     @ph_error == max(0, min(old @ph_error + added, 3 * 240))
   }
@@ -111,28 +119,39 @@ pub fn Controller.decide(edit self, pumps: Pumps, reading: Reading?, water_ml: W
   }
 
   // **No overdose.** Whatever has accumulated, a pulse goes at most 12 µS/cm or 0.03 pH past the
-  // target, once the doses and the fresh water have mixed in.
+  // target, once the doses and the fresh water have mixed in. Both sides are multiplied by the
+  // level, so that nothing is rounded.
   claim if result is some(pulse) and reading is some(seen) {
-    short = @steps_short(pulse.pump, pumps, seen)
+    short = @steps_short(pulse.pump, pumps, seen, level_ml)
     match pulse.pump {
-      :nutrient => 4 * pulse.ml <= short + 12 and pulse.ml <= 3 * @fixed_pulses.nutrient
-      :acid => pulse.ml <= short + 3 and pulse.ml <= 3 * @fixed_pulses.acid
+      :nutrient => pulse.ml * @profile.nutrient_strength * 1000 <= (short + 12) * level_ml
+      :acid => pulse.ml * @profile.acid_strength.units * 1000 <= (short + 3) * level_ml
+    }
+  }
+
+  claim if result is some(pulse) {
+    match pulse.pump {
+      :nutrient => pulse.ml <= 3 * @fixed_pulses.nutrient
+      :acid => pulse.ml <= 3 * @fixed_pulses.acid
     }
   }
 
   // **No neglect.** A clear shortfall, counting accumulated error, is made up at the next check, as
-  // far as one pulse and its pump's allowance can. The acid only gives way to the nutrient.
+  // far as whole mL, one pulse and its pump's allowance can. The acid only gives way to a pulse of
+  // nutrient.
   claim if reading is some(seen) and pumps.now % 5 == 0 {
-    short = @steps_short(:nutrient, pumps, seen) + @ec_error / 240
-    due = min(short / 4, min(3 * @fixed_pulses.nutrient, pumps.allowance(:nutrient)))
+    short = @steps_short(:nutrient, pumps, seen, level_ml) + @ec_error / 240
+    missing_ml = short * level_ml / (@profile.nutrient_strength * 1000)
+    due = min(missing_ml, min(3 * @fixed_pulses.nutrient, pumps.allowance(:nutrient)))
     if short >= 20 and due > 0 {
       result is some(pulse) and pulse.pump == :nutrient and pulse.ml >= due
     }
   }
 
   claim if reading is some(seen) and pumps.now % 5 == 0 {
-    short = @steps_short(:acid, pumps, seen) + @ph_error / 240
-    due = min(short, min(3 * @fixed_pulses.acid, pumps.allowance(:acid)))
+    short = @steps_short(:acid, pumps, seen, level_ml) + @ph_error / 240
+    missing_ml = short * level_ml / (@profile.acid_strength.units * 1000)
+    due = min(missing_ml, min(3 * @fixed_pulses.acid, pumps.allowance(:acid)))
     if short >= 5 and due > 0 {
       result is some(pulse) and (pulse.pump == :nutrient or pulse.ml >= due)
     }
@@ -141,10 +160,16 @@ pub fn Controller.decide(edit self, pumps: Pumps, reading: Reading?, water_ml: W
   // **Only when due.** There's no pulse between checks, or for a shortfall that may be noise, and
   // none gives more than is short, counting accumulated error.
   claim if result is some(pulse) and reading is some(seen) {
-    short = @steps_short(pulse.pump, pumps, seen)
+    short = @steps_short(pulse.pump, pumps, seen, level_ml)
     pumps.now % 5 == 0 and match pulse.pump {
-      :nutrient => short + @ec_error / 240 >= max(20, 4 * pulse.ml)
-      :acid => short + @ph_error / 240 >= max(5, pulse.ml)
+      :nutrient => {
+        demand = short + @ec_error / 240
+        demand >= 20 and pulse.ml * @profile.nutrient_strength * 1000 <= demand * level_ml
+      }
+      :acid => {
+        demand = short + @ph_error / 240
+        demand >= 5 and pulse.ml * @profile.acid_strength.units * 1000 <= demand * level_ml
+      }
     }
   }
 
@@ -168,47 +193,65 @@ pub fn Controller.decide(edit self, pumps: Pumps, reading: Reading?, water_ml: W
 
   if water_ml > 0 { @top_ups.push(TopUp { minute: pumps.now, ml: water_ml }) }
 
-  ec_shortfall = @shortfall(:nutrient, pumps, fresh)
-  ph_shortfall = @shortfall(:acid, pumps, fresh)
+  ec_shortfall = @shortfall(:nutrient, pumps, fresh, level_ml)
+  ph_shortfall = @shortfall(:acid, pumps, fresh, level_ml)
   @ec_error = accumulate(:nutrient, @ec_error, ec_shortfall)
   @ph_error = accumulate(:acid, @ph_error, ph_shortfall)
 
   if pumps.now % check_minutes != 0 { return none }
-  @pulse_for(:nutrient, ec_shortfall + @ec_error / trim_minutes, pumps)
-    else @pulse_for(:acid, ph_shortfall + @ph_error / trim_minutes, pumps)
+  @pulse_for(:nutrient, ec_shortfall + @ec_error / trim_minutes, pumps, level_ml)
+    else @pulse_for(:acid, ph_shortfall + @ph_error / trim_minutes, pumps, level_ml)
 }
 
 // The estimate that the claims judge a pulse by. It has its own numbers and shares no code with
 // `shortfall`, so that one slip can't change both.
-spec fn Controller.steps_short(self, pump: Pump, pumps: Pumps, seen: Reading) -> Int {
+spec fn Controller.steps_short(
+  self,
+  pump: Pump,
+  pumps: Pumps,
+  seen: Reading,
+  level_ml: LevelMl,
+) -> Int {
   mixing = @profile.mixing_minutes
   water_ml = unseen.water_parts(@top_ups, @last_stale, mixing, pumps.now) / (mixing - 4)
   dosed = unseen.dose_parts(pumps.doses, pump, mixing, pumps.now)
   match pump {
     :nutrient => {
-      expected = seen.ec - (seen.ec - 200) * water_ml / 100_000 + (4 * dosed).ceil_div(mixing - 4)
+      rise = (dosed * @profile.nutrient_strength * 1000).ceil_div((mixing - 4) * level_ml)
+      expected = seen.ec - (seen.ec - 200) * water_ml / 100_000 + rise
       @target.ec - expected
     }
     :acid => {
-      expected =
-        seen.ph.units + (740 - seen.ph.units) * water_ml / 100_000 - dosed.ceil_div(mixing - 4)
+      fall = (dosed * @profile.acid_strength.units * 1000).ceil_div((mixing - 4) * level_ml)
+      expected = seen.ph.units + (740 - seen.ph.units) * water_ml / 100_000 - fall
       expected - @target.ph.units
     }
   }
 }
 
 // Returns how many steps short of the target the reading will be once everything has mixed in.
-fn Controller.shortfall(self, pump: Pump, pumps: Pumps, reading: Reading) -> Int {
-  claim result == @steps_short(pump, pumps, reading)
+fn Controller.shortfall(
+  self,
+  pump: Pump,
+  pumps: Pumps,
+  reading: Reading,
+  level_ml: LevelMl,
+) -> Int {
+  claim result == @steps_short(pump, pumps, reading, level_ml)
 
   water_ml = unseen.water_ml(@profile, @top_ups, @last_stale, pumps.now)
   dilution = steps_between(pump, fresh_water, reading) * water_ml / tank_ml
-  steps_between(pump, reading, @target) + dilution - unseen.dose_steps(@profile, pumps, pump)
+  steps_between(pump, reading, @target)
+    + dilution
+    - unseen.dose_steps(@profile, level_ml, pumps, pump)
 }
 
 // Returns a pulse that moves the reading by up to `demand` steps, if one is needed and allowed.
-fn Controller.pulse_for(self, pump: Pump, demand: Int, pumps: Pumps) -> Pulse? {
+// There's none if even 1 mL would move it further.
+fn Controller.pulse_for(self, pump: Pump, demand: Int, pumps: Pumps, level_ml: LevelMl) -> Pulse? {
+  if demand < tuning(pump).margin { return none }
+
   most = min(largest_pulse(pump, @fixed_pulses), pumps.allowance(pump))
-  if demand < tuning(pump).margin or most == 0 { return none }
-  Pulse { pump, ml: min(demand / pump.steps_per_ml, most) }
+  ml = min(demand * level_ml / @profile.strength(pump), most)
+  if ml == 0 { none } else { Pulse { pump, ml } }
 }

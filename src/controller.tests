@@ -2,6 +2,7 @@ import ./fixtures { usual_pulses, usual_tank }
 import ./measures { Amounts, Minute }
 
 const target = Reading { ec: 1400, ph: 5.90 }
+const full_ml = 100_000
 
 fn nutrient(ml: PulseMl) -> Pulse { Pulse { pump: :nutrient, ml } }
 fn acid(ml: PulseMl) -> Pulse { Pulse { pump: :acid, ml } }
@@ -27,9 +28,10 @@ fn decision(
   pulses: [Pulse],
   reading: Reading?,
   profile: TankProfile = usual_tank,
+  level_ml: LevelMl = full_ml,
 ) -> Pulse? {
   var controller = new_controller(profile)
-  controller.decide(pumps_at(now, pulses, profile), reading, 0)
+  controller.decide(pumps_at(now, pulses, profile), reading, 0, level_ml)
 }
 
 test "a pulse is sized to the shortfall, every five minutes, with the nutrient first" {
@@ -45,8 +47,8 @@ test "a pulse is sized to the shortfall, every five minutes, with the nutrient f
 
 test "the largest pulse is three times the old controller's, for each pump" {
   var controller = Controller.new(usual_tank, FixedPulses { nutrient: 1, acid: 16 }, target)
-  expect controller.decide(pumps_at(0, []), Reading { ec: 0, ph: 14 }, 0) == nutrient(3)
-  expect controller.decide(pumps_at(5, []), Reading { ec: 1400, ph: 14 }, 0) == acid(48)
+  expect controller.decide(pumps_at(0, []), Reading { ec: 0, ph: 14 }, 0, full_ml) == nutrient(3)
+  expect controller.decide(pumps_at(5, []), Reading { ec: 1400, ph: 14 }, 0, full_ml) == acid(48)
 }
 
 test "a dose that's still mixing isn't given again" {
@@ -74,9 +76,36 @@ test "a top-up is remembered as long, or 4 minutes less after a stale minute" {
   slow = TankProfile { ..usual_tank, mixing_minutes: 60 }
   (reading, ml) = each((some(target), 12), (none, 10))  // 24/56 or 20/56 of it is unseen
   var controller = new_controller(slow)
-  _ = controller.decide(pumps_at(0, [], slow), target, 10_000)
-  _ = controller.decide(pumps_at(2, [], slow), reading, 0)
-  expect controller.decide(pumps_at(40, [], slow), target, 0) == nutrient(ml)
+  _ = controller.decide(pumps_at(0, [], slow), target, 10_000, full_ml)
+  _ = controller.decide(pumps_at(2, [], slow), reading, 0, full_ml)
+  expect controller.decide(pumps_at(40, [], slow), target, 0, full_ml) == nutrient(ml)
+}
+
+test "a pulse and the doses still mixing are both reckoned by the water that's left" {
+  weak = Reading { ec: 1320, ph: 5.90 }
+  expect decision(0, [], weak, level_ml: 50_000) == nutrient(10)
+  expect decision(0, [], weak, level_ml: 49_999) == nutrient(9)
+  expect decision(5, [nutrient(6)], weak, level_ml: 50_000) == nutrient(4)
+  expect decision(5, [acid(2)], Reading { ec: 1400, ph: 6.00 }, level_ml: 50_000) == acid(3)
+}
+
+test "the effect of 1 mL isn't rounded, and the total that's still mixing is rounded up" {
+  // 1 mL adds 2.5 µS/cm or takes off 0.004 pH.
+  thin = TankProfile { ..usual_tank, nutrient_strength: 250, acid_strength: 0.40 }
+  weak = Reading { ec: 1350, ph: 5.90 }
+  expect decision(5, [], weak, thin) == nutrient(20)
+  expect decision(5, [nutrient(1)], weak, thin) == nutrient(18)
+  expect decision(5, [nutrient(1), nutrient(1)], weak, thin) == nutrient(18)
+  expect decision(5, [], Reading { ec: 1400, ph: 5.95 }, thin) == acid(12)
+  expect decision(5, [acid(1)], Reading { ec: 1400, ph: 5.96 }, thin) == acid(12)
+}
+
+test "if 1 mL would be too much there's no pulse, and the acid doesn't wait for it" {
+  // 1 mL adds 50 µS/cm or takes off 0.20 pH.
+  strong = TankProfile { ..usual_tank, nutrient_strength: 5000, acid_strength: 20 }
+  expect decision(0, [], Reading { ec: 1350, ph: 6.10 }, strong) == nutrient(1)
+  expect decision(0, [], Reading { ec: 1351, ph: 6.10 }, strong) == acid(1)
+  expect decision(0, [], Reading { ec: 1351, ph: 6.09 }, strong) is none
 }
 
 test "a pulse is cut to what's left of the limit, and then the other pump has its turn" {
@@ -89,44 +118,48 @@ test "a pulse is cut to what's left of the limit, and then the other pump has it
 test "a top-up is made up for before it shows, and only until it shows" {
   // 5 L of fresh water will take 60 from the EC, and add 0.07 to the pH.
   var controller = new_controller()
-  expect controller.decide(pumps_at(0, []), target, 5000) == nutrient(15)
-  expect controller.decide(pumps_at(5, [nutrient(15)]), target, 0) is none
-  expect controller.decide(pumps_at(5, []), Reading { ec: 1500, ph: 5.90 }, 0) == acid(7)
-  expect controller.decide(pumps_at(25, []), target, 0) is none
+  expect controller.decide(pumps_at(0, []), target, 5000, full_ml) == nutrient(15)
+  expect controller.decide(pumps_at(5, [nutrient(15)]), target, 0, full_ml) is none
+  expect controller.decide(pumps_at(5, []), Reading { ec: 1500, ph: 5.90 }, 0, full_ml) == acid(7)
+  expect controller.decide(pumps_at(25, []), target, 0, full_ml) is none
   expect controller.top_ups.is_empty()
 }
 
 test "a top-up between checks waits for the next one" {
   var controller = new_controller()
-  expect controller.decide(pumps_at(each(1..5), []), target, 5000) is none
-  expect controller.decide(pumps_at(5, []), target, 0) == nutrient(15)
+  expect controller.decide(pumps_at(each(1..5), []), target, 5000, full_ml) is none
+  expect controller.decide(pumps_at(5, []), target, 0, full_ml) == nutrient(15)
 }
 
 test "top-ups that overlap are each made up for, by their own age" {
   // Fresh water is 1200 weaker than this tank, so each litre that's unseen calls for 3 mL.
   var controller = new_controller()
-  expect controller.decide(pumps_at(0, []), target, 4000) == nutrient(12)
-  expect controller.decide(pumps_at(10, []), target, 2500) == nutrient(18)  // 3.5 L and 2.5 L
-  expect controller.decide(pumps_at(20, []), target, 0) == nutrient(9)      // 1 L and 2.2 L
-  expect controller.decide(pumps_at(25, []), target, 1000) == nutrient(7)   // 1.4 L and 1 L
+  expect controller.decide(pumps_at(0, []), target, 4000, full_ml) == nutrient(12)
+
+  // 3.5 L and 2.5 L
+  expect controller.decide(pumps_at(10, []), target, 2500, full_ml) == nutrient(18)
+  expect controller.decide(pumps_at(20, []), target, 0, full_ml) == nutrient(9)     // 1 L and 2.2 L
+  expect controller.decide(pumps_at(25, []), target, 1000, full_ml) == nutrient(7)  // 1.4 L and 1 L
 }
 
 test "a top-up in a stale minute isn't owed afterward" {
   var controller = new_controller()
-  expect controller.decide(pumps_at(2, []), none, 5000) is none
-  expect controller.decide(pumps_at(5, []), target, 0) is none
+  expect controller.decide(pumps_at(2, []), none, 5000, full_ml) is none
+  expect controller.decide(pumps_at(5, []), target, 0, full_ml) is none
 }
 
 test "a top-up from before a stale minute is kept, and is expected to show sooner" {
   var controller = new_controller()
-  _ = controller.decide(pumps_at(0, []), target, 8000)
-  expect controller.decide(pumps_at(2, []), none, 0) is none
-  expect controller.decide(pumps_at(10, []), target, 0) == nutrient(15)  // 5 L, and not 7 L
-  expect controller.decide(pumps_at(20, []), target, 0) is none
+  _ = controller.decide(pumps_at(0, []), target, 8000, full_ml)
+  expect controller.decide(pumps_at(2, []), none, 0, full_ml) is none
+
+  // 5 L, and not 7 L
+  expect controller.decide(pumps_at(10, []), target, 0, full_ml) == nutrient(15)
+  expect controller.decide(pumps_at(20, []), target, 0, full_ml) is none
 
   // One that comes after the gap isn't.
-  _ = controller.decide(pumps_at(25, []), target, 8000)
-  expect controller.decide(pumps_at(35, []), target, 0) == nutrient(21)
+  _ = controller.decide(pumps_at(25, []), target, 8000, full_ml)
+  expect controller.decide(pumps_at(35, []), target, 0, full_ml) == nutrient(21)
 }
 
 // Shows one controller each reading for that many minutes. Returns its first pulse, and when.
@@ -134,7 +167,7 @@ fn first_pulse(spells: [(Reading?, Int)]) -> (Int, Pulse)? {
   var controller = new_controller(), pumps = pumps_at(0, [])
   for (reading, minutes) in spells {
     for _ in 0..minutes {
-      if controller.decide(pumps, reading, 0) is some(pulse) { return (pumps.now, pulse) }
+      if controller.decide(pumps, reading, 0, full_ml) is some(pulse) { return (pumps.now, pulse) }
       pumps.pass_minute()
     }
   }
@@ -180,9 +213,9 @@ test "accumulated error adds at most 12 µS/cm or 0.03 pH to a pulse" {
 
 test "a large shortfall doesn't accumulate" {
   var controller = new_controller()
-  _ = controller.decide(pumps_at(1, []), Reading { ec: 1359, ph: 6.01 }, 0)
+  _ = controller.decide(pumps_at(1, []), Reading { ec: 1359, ph: 6.01 }, 0, full_ml)
   expect controller.ec_error == 0 and controller.ph_error == 0
-  _ = controller.decide(pumps_at(2, []), Reading { ec: 1360, ph: 6.00 }, 0)
+  _ = controller.decide(pumps_at(2, []), Reading { ec: 1360, ph: 6.00 }, 0, full_ml)
   expect controller.ec_error == 40 and controller.ph_error == 10
 }
 

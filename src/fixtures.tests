@@ -2,4 +2,9 @@
 import ./measures { FixedPulses, TankProfile }
 
 pub const usual_pulses = FixedPulses { nutrient: 10, acid: 5 }
-pub const usual_tank = TankProfile { mixing_minutes: 20 }
+
+pub const usual_tank = TankProfile {
+  mixing_minutes: 20,
+  nutrient_strength: 400,
+  acid_strength: 1.00,
+}

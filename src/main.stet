@@ -3,8 +3,8 @@
 import cli
 import io
 import ./measures {
-  Amounts, Ec, FixedMl, FixedPulses, Minute, MixingMinutes, Ph, Reading, TankProfile,
-  minutes_per_day,
+  AcidStrength, Amounts, Ec, FixedMl, FixedPulses, Minute, MixingMinutes, NutrientStrength, Ph,
+  Reading, TankProfile, minutes_per_day,
 }
 import ./pumps { Pumps }
 import ./report { Interval, Report, Row }
@@ -20,20 +20,22 @@ type Days = u32 where it >= 1
 
 // Shadows an old hydroponic controller on a model tank, takes over from it, and compares the two.
 data Options {
-  takeover: Minute,              // when the new controller takes over
-  days: Days = 1,                // how long to run, from midnight
-  interval: Interval = 60,       // how often to print the readings
-  start_ec: Ec = 1100,           // the tank's first EC, in µS/cm
-  start_ph: Ph = 6.50,           // the tank's first pH
-  target_ec: Ec = 1400,          // the EC to keep, in µS/cm
-  target_ph: Ph = 5.90,          // the pH to keep
-  nutrient_limit: Size = 200,    // the most nutrient in a day
-  acid_limit: Size = 150,        // the most acid in a day
-  outages: List<Outage>,         // minutes in which the sensors give nothing
-  top_ups: List<Minute>,         // when to fill the tank with water, besides 08:00 each day
-  mixing: MixingMinutes = 20,    // how long an addition takes to mix in
+  takeover: Minute,  // when the new controller takes over
+  days: Days = 1,  // how long to run, from midnight
+  interval: Interval = 60,  // how often to print the readings
+  start_ec: Ec = 1100,  // the tank's first EC, in µS/cm
+  start_ph: Ph = 6.50,  // the tank's first pH
+  target_ec: Ec = 1400,  // the EC to keep, in µS/cm
+  target_ph: Ph = 5.90,  // the pH to keep
+  nutrient_limit: Size = 200,  // the most nutrient in a day
+  acid_limit: Size = 150,  // the most acid in a day
+  outages: List<Outage>,  // minutes in which the sensors give nothing
+  top_ups: List<Minute>,  // when to fill the tank with water, besides 08:00 each day
+  mixing: MixingMinutes = 20,  // how long an addition takes to mix in
+  nutrient_strength: NutrientStrength = 400,  // what 1 mL of nutrient adds to 1 L
+  acid_strength: AcidStrength = 1.00,  // what 1 mL of acid takes off 1 L
   nutrient_pulse: FixedMl = 10,  // the old controller's pulse of nutrient
-  acid_pulse: FixedMl = 5,       // the old controller's pulse of acid
+  acid_pulse: FixedMl = 5,  // the old controller's pulse of acid
 }
 
 Options is cli.Cli {
@@ -48,6 +50,8 @@ Options is cli.Cli {
   outages as "--outage FROM-TO",
   top_ups as "--top-up MINUTE",
   mixing as "--mixing MINUTES",
+  nutrient_strength as "--nutrient-strength EC",
+  acid_strength as "--acid-strength PH",
   nutrient_pulse as "--nutrient-pulse ML",
   acid_pulse as "--acid-pulse ML"
 }
@@ -75,6 +79,8 @@ fn compare(options: Options, print: fn([u8]) fails io.Error) {
     setup.limits == Amounts { nutrient: options.nutrient_limit, acid: options.acid_limit }
       and setup.target == Reading { ec: options.target_ec, ph: options.target_ph }
       and setup.profile.mixing_minutes == options.mixing
+      and setup.profile.nutrient_strength == options.nutrient_strength
+      and setup.profile.acid_strength == options.acid_strength
       and setup.fixed_pulses.nutrient == options.nutrient_pulse
       and setup.fixed_pulses.acid == options.acid_pulse
       and (takeover is none or takeover == options.takeover)
@@ -94,7 +100,11 @@ fn compare(options: Options, print: fn([u8]) fails io.Error) {
   }
 
   setup = Setup {
-    profile: TankProfile { mixing_minutes: options.mixing },
+    profile: TankProfile {
+      mixing_minutes: options.mixing,
+      nutrient_strength: options.nutrient_strength,
+      acid_strength: options.acid_strength,
+    },
     fixed_pulses: FixedPulses { nutrient: options.nutrient_pulse, acid: options.acid_pulse },
     start: Reading { ec: options.start_ec, ph: options.start_ph },
     target: Reading { ec: options.target_ec, ph: options.target_ph },

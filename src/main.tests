@@ -102,6 +102,11 @@ test "a bad option is refused, and nothing runs" {
     ("--takeover 0 --mixing 9", "--mixing must be 10 to 60"),
     ("--takeover 0 --mixing 61", "--mixing must be 10 to 60"),
     ("--takeover 0 --mixing 20.5", "--mixing"),
+    ("--takeover 0 --nutrient-strength 49", "--nutrient-strength must be 50 to 5000"),
+    ("--takeover 0 --nutrient-strength 5001", "--nutrient-strength must be 50 to 5000"),
+    ("--takeover 0 --acid-strength 0.09", "--acid-strength must be 0.10 to 20"),
+    ("--takeover 0 --acid-strength 20.01", "--acid-strength must be 0.10 to 20"),
+    ("--takeover 0 --acid-strength 0.125", "--acid-strength"),
     ("--takeover 0 --nutrient-pulse 0", "--nutrient-pulse must be 1 to 20"),
     ("--takeover 0 --nutrient-pulse 21", "--nutrient-pulse must be 1 to 20"),
     ("--takeover 0 --acid-pulse 21", "--acid-pulse must be 1 to 20"),

@@ -16,20 +16,37 @@ pub type Ph = Hundredths where 0 <= it <= 14
 
 pub data Reading { ec: Ec, ph: Ph }
 
+const ml_per_litre = 1000
+
 pub const tank_ml = 100_000
 pub type WaterMl = Int where 0 <= it <= tank_ml
 
+// The water in the tank, which is never dry.
+pub type LevelMl = WaterMl where it > 0
+
 pub const fresh_water = Reading { ec: 200, ph: 7.40 }
 
-// A step is the least that a probe can show, which is 1 µS/cm or 0.01 pH. In a full tank, 1 mL of
-// nutrient raises the EC by 4 steps, and 1 mL of acid lowers the pH by 1.
-pub table Pump | steps_per_ml: Int {
-  nutrient     | 4
-  acid         | 1
-}
+pub type Pump = nutrient | acid
+
+// What 1 mL adds to the EC of 1 L, or takes off its pH.
+pub type NutrientStrength = Int where 50 <= it <= 5000
+pub type AcidStrength = Hundredths where 0.10 <= it <= 20
 
 // What the grower says about their tank.
-pub data TankProfile { mixing_minutes: MixingMinutes }
+pub data TankProfile {
+  mixing_minutes: MixingMinutes,
+  nutrient_strength: NutrientStrength,
+  acid_strength: AcidStrength,
+}
+
+// A step is the least that a probe can show, which is 1 µS/cm or 0.01 pH. Divide this by the mL in
+// the tank for the steps that 1 mL from this pump moves its reading.
+pub fn TankProfile.strength(self, pump: Pump) -> Int {
+  match pump {
+    :nutrient => @nutrient_strength * ml_per_litre
+    :acid => @acid_strength.units * ml_per_litre
+  }
+}
 
 // A pump moves 1 mL a second, and a pulse has to fit in its minute.
 pub type PulseMl = Int where 1 <= it <= 60

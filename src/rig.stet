@@ -100,8 +100,8 @@ pub fn Rig.step(edit self, events: Events) -> Step {
 
   // **Told everything.** In the shadow as in charge, the new controller is asked once a minute. It
   // gets the real pumps, this minute's sample as the C code smoothed it, and all the fresh water.
-  claim before Controller.decide(_, seen, _, _) { identical(seen, old @pumps) }
-  claim before Controller.decide(_, _, reading, _) {
+  claim before Controller.decide(_, seen, _, _, _) { identical(seen, old @pumps) }
+  claim before Controller.decide(_, _, reading, _, _) {
     if events.is_stale {
       reading is none
     } else {
@@ -109,12 +109,17 @@ pub fn Rig.step(edit self, events: Events) -> Step {
     }
   }
 
-  claim before Controller.decide(_, _, _, water_ml) {
+  claim before Controller.decide(_, _, _, water_ml, _) {
     if events.is_top_up {
       last Tank.top_up returned added and water_ml == added
     } else {
       water_ml == 0
     }
+  }
+
+  // It gets the level after any top-up, and before this minute's drinking.
+  claim before Controller.decide(_, _, _, _, level_ml) {
+    level_ml == if events.is_top_up { 100_000 } else { old @tank.level_ml }
   }
 
   claim before Legacy.smooth(_, minute, sample) {
@@ -146,8 +151,8 @@ pub fn Rig.step(edit self, events: Events) -> Step {
 
   // **Nothing reset.** Only its own decisions change what the new controller remembers, and neither
   // the smoothing nor the old controller is replaced, not even at the takeover.
-  claim before Controller.decide(asked, _, _, _) { identical(asked, old @new_controller) }
-  claim every Controller.decide(asked, _, _, _) returned _ { identical(asked, @new_controller) }
+  claim before Controller.decide(asked, _, _, _, _) { identical(asked, old @new_controller) }
+  claim every Controller.decide(asked, _, _, _, _) returned _ { identical(asked, @new_controller) }
   claim Legacy.new never called and Legacy.start never called
 
   // **One in charge.** Only the old controller's pulses run before the takeover, and only the new
@@ -162,7 +167,7 @@ pub fn Rig.step(edit self, events: Events) -> Step {
   water_ml: WaterMl = if events.is_top_up { @tank.top_up() } else { 0 }
   reading: Reading? = if events.is_stale { none } else { @smoother.smooth(now, @tank.sample(now)) }
 
-  wanted = @new_controller.decide(@pumps, reading, water_ml)
+  wanted = @new_controller.decide(@pumps, reading, water_ml, @tank.level_ml)
   has_taken_over = @takeover is some(minute) and now >= minute
   ran = if has_taken_over { wanted } else { @ask_old_controller(reading) }
   if ran is some(pulse) {

@@ -278,9 +278,9 @@ test "after an outage of any length, a full tank comes back to the target and no
   expect steps.all(step => step.reading is some(now) and now.ph >= 5.85)
 }
 
-test "a low tank overshoots a little after an outage, but no more than with no history at all" {
-  // An hour before its top-up the tank is a tenth empty, so doses are stronger than they're sized
-  // for.
+test "a low tank doesn't overshoot after an outage, and ends as it would with no history at all" {
+  // An hour before its top-up the tank is a tenth empty, so doses that were sized for a full one
+  // would take it to 1422.
   timetable = Schedule { outages: [Outage { from: 12, to: 3300 }] }
   var rig = Rig.new(weak_tank, 0)
   for minute in 0..3300 { _ = rig.step(timetable.events(minute)) }
@@ -288,5 +288,5 @@ test "a low tank overshoots a little after an outage, but no more than with no h
     rig.new_controller = Controller.new(usual_tank, usual_pulses, weak_tank.target)
   }
 
-  expect highest_ec(rig.run_for(60)) == 1422
+  expect highest_ec(rig.run_for(60)) == 1391
 }

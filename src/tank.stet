@@ -1,6 +1,8 @@
 // A simple model of the tank, its plants and its probes. The controllers never see inside it.
 import random
-import ./measures { Minute, Ph, Pulse, Pump, Reading, TankProfile, WaterMl, fresh_water, tank_ml }
+import ./measures {
+  LevelMl, Minute, Ph, Pulse, Pump, Reading, TankProfile, WaterMl, fresh_water, tank_ml,
+}
 
 // An addition takes this long to reach the probes, and then blends in evenly until the mixing
 // period is over.
@@ -23,7 +25,7 @@ pub type Tank {
   pub readonly profile: TankProfile,
   ec: F64,
   ph: F64,
-  level_ml: WaterMl = tank_ml,  // Doses are too small to change it.
+  pub readonly level_ml: LevelMl = tank_ml,  // Doses are too small to change it.
   mixing: List<Addition> = [],
 }
 
@@ -62,8 +64,8 @@ pub fn Tank.pass_minute(edit self) {
 fn Tank.blend(edit self, liquid: Liquid, ml: F64) {
   share = ml / F64(@level_ml)
   match liquid {
-    :dose(:nutrient) => @ec += share * F64(tank_ml * Pump.nutrient.steps_per_ml)
-    :dose(:acid) => @ph -= share * F64(tank_ml * Pump.acid.steps_per_ml) / 100.0
+    :dose(:nutrient) => @ec += share * F64(@profile.strength(:nutrient))
+    :dose(:acid) => @ph -= share * F64(@profile.strength(:acid)) / 100.0
     :water => {
       @ec += share * (F64(fresh_water.ec) - @ec)
       @ph += share * (F64(fresh_water.ph) - @ph)

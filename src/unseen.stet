@@ -1,5 +1,5 @@
 // Estimates how much of what was poured in hasn't shown in the smoothed reading yet.
-import ./measures { Minute, Pump, TankProfile, WaterMl }
+import ./measures { LevelMl, Minute, Pump, TankProfile, WaterMl }
 import ./pumps { Dose, Pumps }
 
 // Nothing shows for 8 minutes, and then it shows evenly until 4 minutes after the mixing period.
@@ -16,12 +16,12 @@ fn unseen_share(profile: TankProfile, age: Int) -> Int {
   (unseen_minutes(profile) - age).clamp(0, fade_minutes(profile))
 }
 
-// Returns how many more steps this pump's doses will move the reading, rounded up.
-pub fn dose_steps(profile: TankProfile, pumps: Pumps, pump: Pump) -> Int {
+// Returns how many more steps this pump's doses will move the reading at this level, rounded up.
+pub fn dose_steps(profile: TankProfile, level_ml: LevelMl, pumps: Pumps, pump: Pump) -> Int {
   // **Nothing forgotten.** Each of the pump's doses in the whole log counts once, by its age.
   claim {
     parts = dose_parts(pumps.doses, pump, profile.mixing_minutes, pumps.now)
-    result == (parts * pump.steps_per_ml).ceil_div(profile.mixing_minutes - 4)
+    result == (parts * profile.strength(pump)).ceil_div((profile.mixing_minutes - 4) * level_ml)
   }
 
   claim result >= 0
@@ -36,7 +36,7 @@ pub fn dose_steps(profile: TankProfile, pumps: Pumps, pump: Pump) -> Int {
     if dose.pulse.pump == pump { total += dose.pulse.ml * unseen_share(profile, age) }
   }
 
-  (total * pump.steps_per_ml).ceil_div(fade_minutes(profile))
+  (total * profile.strength(pump)).ceil_div(fade_minutes(profile) * level_ml)
 }
 
 // What's unseen of a pump's doses, where 1 mL is `mixing - 4` parts.
