@@ -2,7 +2,6 @@
 // this controller asked for, so it works the same way in the shadow and in charge.
 import ./measures {
   FixedPulses, LevelMl, Minute, Pulse, PulseMl, Pump, Reading, TankProfile, WaterMl, fresh_water,
-  tank_ml,
 }
 import ./pumps { Pumps }
 import ./unseen { TopUp }
@@ -213,17 +212,18 @@ spec fn Controller.steps_short(
   level_ml: LevelMl,
 ) -> Int {
   mixing = @profile.mixing_minutes
+  full_ml = @profile.litres * 1000
   water_ml = unseen.water_parts(@top_ups, @last_stale, mixing, pumps.now) / (mixing - 4)
   dosed = unseen.dose_parts(pumps.doses, pump, mixing, pumps.now)
   match pump {
     :nutrient => {
       rise = (dosed * @profile.nutrient_strength * 1000).ceil_div((mixing - 4) * level_ml)
-      expected = seen.ec - (seen.ec - 200) * water_ml / 100_000 + rise
+      expected = seen.ec - (seen.ec - 200) * water_ml / full_ml + rise
       @target.ec - expected
     }
     :acid => {
       fall = (dosed * @profile.acid_strength.units * 1000).ceil_div((mixing - 4) * level_ml)
-      expected = seen.ph.units + (740 - seen.ph.units) * water_ml / 100_000 - fall
+      expected = seen.ph.units + (740 - seen.ph.units) * water_ml / full_ml - fall
       expected - @target.ph.units
     }
   }
@@ -240,7 +240,7 @@ fn Controller.shortfall(
   claim result == @steps_short(pump, pumps, reading, level_ml)
 
   water_ml = unseen.water_ml(@profile, @top_ups, @last_stale, pumps.now)
-  dilution = steps_between(pump, fresh_water, reading) * water_ml / tank_ml
+  dilution = steps_between(pump, fresh_water, reading) * water_ml / @profile.full_ml()
   steps_between(pump, reading, @target)
     + dilution
     - unseen.dose_steps(@profile, level_ml, pumps, pump)

@@ -125,6 +125,12 @@ test "a top-up is made up for before it shows, and only until it shows" {
   expect controller.top_ups.is_empty()
 }
 
+test "unseen water is a share of the full tank, whatever the level" {
+  // 2 L in 40 will take 60 from the EC, and 1 mL in the 20 L that are left adds 20.
+  var controller = new_controller(TankProfile { ..usual_tank, litres: 40 })
+  expect controller.decide(pumps_at(0, []), target, 2000, 20_000) == nutrient(3)
+}
+
 test "a top-up between checks waits for the next one" {
   var controller = new_controller()
   expect controller.decide(pumps_at(each(1..5), []), target, 5000, full_ml) is none

@@ -4,6 +4,8 @@ import ./measures { FixedPulses, TankProfile }
 pub const usual_pulses = FixedPulses { nutrient: 10, acid: 5 }
 
 pub const usual_tank = TankProfile {
+  litres: 100,
+  daily_drink: 10.08,
   mixing_minutes: 20,
   nutrient_strength: 400,
   acid_strength: 1.00,

@@ -3,8 +3,8 @@
 import cli
 import io
 import ./measures {
-  AcidStrength, Amounts, Ec, FixedMl, FixedPulses, Minute, MixingMinutes, NutrientStrength, Ph,
-  Reading, TankProfile, minutes_per_day,
+  AcidStrength, Amounts, DrinkLitres, Ec, FixedMl, FixedPulses, Litres, Minute, MixingMinutes,
+  NutrientStrength, Ph, Reading, TankProfile, lasts_between_top_ups, minutes_per_day,
 }
 import ./pumps { Pumps }
 import ./report { Interval, Report, Row }
@@ -31,12 +31,14 @@ data Options {
   acid_limit: Size = 150,  // the most acid in a day
   outages: List<Outage>,  // minutes in which the sensors give nothing
   top_ups: List<Minute>,  // when to fill the tank with water, besides 08:00 each day
+  tank: Litres = 100,  // the litres in the tank when it's full
+  drink: DrinkLitres = 10.08,  // the litres drunk in a day, up to half the tank
   mixing: MixingMinutes = 20,  // how long an addition takes to mix in
   nutrient_strength: NutrientStrength = 400,  // what 1 mL of nutrient adds to 1 L
   acid_strength: AcidStrength = 1.00,  // what 1 mL of acid takes off 1 L
   nutrient_pulse: FixedMl = 10,  // the old controller's pulse of nutrient
   acid_pulse: FixedMl = 5,  // the old controller's pulse of acid
-}
+} where lasts_between_top_ups(tank, drink), "--drink must be at most half the tank"
 
 Options is cli.Cli {
   takeover as "--takeover MINUTE",
@@ -49,6 +51,8 @@ Options is cli.Cli {
   acid_limit as "--acid-limit ML",
   outages as "--outage FROM-TO",
   top_ups as "--top-up MINUTE",
+  tank as "--tank L",
+  drink as "--drink L",
   mixing as "--mixing MINUTES",
   nutrient_strength as "--nutrient-strength EC",
   acid_strength as "--acid-strength PH",
@@ -78,6 +82,8 @@ fn compare(options: Options, print: fn([u8]) fails io.Error) {
   claim before Rig.new(setup, takeover) {
     setup.limits == Amounts { nutrient: options.nutrient_limit, acid: options.acid_limit }
       and setup.target == Reading { ec: options.target_ec, ph: options.target_ph }
+      and setup.profile.litres == options.tank
+      and setup.profile.daily_drink == options.drink
       and setup.profile.mixing_minutes == options.mixing
       and setup.profile.nutrient_strength == options.nutrient_strength
       and setup.profile.acid_strength == options.acid_strength
@@ -101,6 +107,8 @@ fn compare(options: Options, print: fn([u8]) fails io.Error) {
 
   setup = Setup {
     profile: TankProfile {
+      litres: options.tank,
+      daily_drink: options.drink,
       mixing_minutes: options.mixing,
       nutrient_strength: options.nutrient_strength,
       acid_strength: options.acid_strength,

@@ -81,6 +81,17 @@ test "every extra top-up is poured, even in an outage" {
     == ["0.70 L", "2.66 L", "1.54 L"]
 }
 
+test "the plants may drink nothing, or half the tank" {
+  (tank, top_ups) = each(
+    ("--drink 0", ""),
+    ("--tank 11 --drink 5.5", "1.83 L, 5.50 L"),
+    ("--tank 2000 --drink 1000", "333.33 L, 1000.00 L"),
+  )
+  expect run("--takeover 0 --days 2 {tank}") == 0
+  expect Stdout.out.utf8_lossy().lines().filter_map(line => line.cut_text("top-up ").1).join(", ")
+    == top_ups
+}
+
 test "output that's lost is an error" {
   Stdout.lost = true
   expect run("--takeover 0") == 1
@@ -99,6 +110,14 @@ test "a bad option is refused, and nothing runs" {
     ("--takeover 0 --every 0", "--every must be at least 1"),
     ("--takeover 0 --target-ph 14.01", "--target-ph must be 0 to 14"),
     ("--takeover 0 --acid-limit -1", "--acid-limit must be at least 0"),
+    ("--takeover 0 --tank 9 --drink 1", "--tank must be 10 to 2000"),
+    ("--takeover 0 --tank 2001", "--tank must be 10 to 2000"),
+    ("--takeover 0 --tank 40.5", "--tank"),
+    ("--takeover 0 --tank 20", "--drink must be at most half the tank"),
+    ("--takeover 0 --tank 11 --drink 5.51", "--drink must be at most half the tank"),
+    ("--takeover 0 --drink -0.01", "--drink"),
+    ("--takeover 0 --drink 1.005", "--drink"),
+    ("--takeover 0 --drink 90000000000000000", "--drink"),
     ("--takeover 0 --mixing 9", "--mixing must be 10 to 60"),
     ("--takeover 0 --mixing 61", "--mixing must be 10 to 60"),
     ("--takeover 0 --mixing 20.5", "--mixing"),

@@ -17,9 +17,11 @@ pub type Ph = Hundredths where 0 <= it <= 14
 pub data Reading { ec: Ec, ph: Ph }
 
 const ml_per_litre = 1000
+const max_litres = 2000
 
-pub const tank_ml = 100_000
-pub type WaterMl = Int where 0 <= it <= tank_ml
+pub type Litres = Int where 10 <= it <= max_litres
+pub type DrinkLitres = Hundredths where 0 <= it <= 1000
+pub type WaterMl = Int where 0 <= it <= max_litres * ml_per_litre
 
 // The water in the tank, which is never dry.
 pub type LevelMl = WaterMl where it > 0
@@ -34,10 +36,20 @@ pub type AcidStrength = Hundredths where 0.10 <= it <= 20
 
 // What the grower says about their tank.
 pub data TankProfile {
+  litres: Litres,
+  daily_drink: DrinkLitres,
   mixing_minutes: MixingMinutes,
   nutrient_strength: NutrientStrength,
   acid_strength: AcidStrength,
+} where lasts_between_top_ups(litres, daily_drink)
+
+// The plants may drink up to half the tank in a day.
+pub fn lasts_between_top_ups(litres: Litres, daily_drink: DrinkLitres) -> Bool {
+  2 * daily_drink.units <= 100 * litres
 }
+
+pub fn TankProfile.full_ml(self) -> LevelMl { @litres * ml_per_litre }
+pub fn TankProfile.daily_drink_ml(self) -> WaterMl { @daily_drink.units * ml_per_litre / 100 }
 
 // A step is the least that a probe can show, which is 1 µS/cm or 0.01 pH. Divide this by the mL in
 // the tank for the steps that 1 mL from this pump moves its reading.

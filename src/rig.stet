@@ -119,7 +119,7 @@ pub fn Rig.step(edit self, events: Events) -> Step {
 
   // It gets the level after any top-up, and before this minute's drinking.
   claim before Controller.decide(_, _, _, _, level_ml) {
-    level_ml == if events.is_top_up { 100_000 } else { old @tank.level_ml }
+    level_ml == if events.is_top_up { old @tank.profile.litres * 1000 } else { old @tank.level_ml }
   }
 
   claim before Legacy.smooth(_, minute, sample) {
@@ -176,7 +176,7 @@ pub fn Rig.step(edit self, events: Events) -> Step {
   }
 
   step = Step { reading, water_ml, ran, wanted, used_today: @pumps.used_today }
-  @tank.pass_minute()
+  @tank.pass_minute(now)
   @pumps.pass_minute()
   step
 }

@@ -193,7 +193,7 @@ test "the rules hold around midnight, whenever the takeover, the outages and the
 
   // Skip to 23:00, so that the first doses come near midnight.
   for _ in 0..1380 {
-    rig.tank.pass_minute()
+    rig.tank.pass_minute(rig.pumps.now)
     rig.pumps.pass_minute()
   }
 
@@ -218,7 +218,7 @@ test "whatever the outages and top-ups, the tank ends near the target and never 
   limits = Amounts { nutrient: 1000, acid: 1000 }
   var rig = Rig.new(Setup { ..weak_tank, start: Reading { ec, ph }, limits }, drunk + shadow)
   for _ in 0..drunk {
-    rig.tank.pass_minute()
+    rig.tank.pass_minute(rig.pumps.now)
     rig.pumps.pass_minute()
   }
 
@@ -238,7 +238,7 @@ test "whatever the outages and top-ups, the tank ends near the target and never 
 fn samples_after_top_up(minute: Minute, takeover: Minute, gaps: [Gap]) -> List<Reading> {
   var rig = Rig.new(Setup { ..weak_tank, start: Reading { ec: 1476, ph: 5.61 } }, takeover)
   for _ in 0..minute {
-    rig.tank.pass_minute()
+    rig.tank.pass_minute(rig.pumps.now)
     rig.pumps.pass_minute()
   }
 

@@ -1,16 +1,14 @@
 // A simple model of the tank, its plants and its probes. The controllers never see inside it.
 import random
 import ./measures {
-  LevelMl, Minute, Ph, Pulse, Pump, Reading, TankProfile, WaterMl, fresh_water, tank_ml,
+  LevelMl, Minute, Ph, Pulse, Pump, Reading, TankProfile, WaterMl, fresh_water, minutes_per_day,
 }
 
 // An addition takes this long to reach the probes, and then blends in evenly until the mixing
 // period is over.
 const travel_minutes = 5
 
-// The plants drink about 10 L a day. They take nutrients faster than water, so the EC sinks, and
-// they push the pH up.
-const drunk_ml_per_minute = 7
+// The plants take nutrients faster than water, so the EC sinks, and they push the pH up.
 const nutrient_appetite = 1.5
 const ph_rise_per_minute = 0.0002
 
@@ -25,12 +23,12 @@ pub type Tank {
   pub readonly profile: TankProfile,
   ec: F64,
   ph: F64,
-  pub readonly level_ml: LevelMl = tank_ml,  // Doses are too small to change it.
+  pub readonly level_ml: LevelMl,  // Doses are too small to change it.
   mixing: List<Addition> = [],
 }
 
 pub fn Tank.new(profile: TankProfile, start: Reading) -> Tank {
-  Tank { profile, ec: F64(start.ec), ph: F64(start.ph) }
+  Tank { profile, ec: F64(start.ec), ph: F64(start.ph), level_ml: profile.full_ml() }
 }
 
 pub fn Tank.pour(edit self, pulse: Pulse) {
@@ -39,15 +37,23 @@ pub fn Tank.pour(edit self, pulse: Pulse) {
 
 // Fills the tank with fresh water, and returns how much that took.
 pub fn Tank.top_up(edit self) -> WaterMl {
-  added = tank_ml - @level_ml
-  @level_ml = tank_ml
+  added = @profile.full_ml() - @level_ml
+  @level_ml = @profile.full_ml()
   @mixing.push(Addition { liquid: :water, ml: F64(added) })
   added
 }
 
-// The tank has to be topped up at least every nine days, or it runs dry.
-pub fn Tank.pass_minute(edit self) {
-  require @level_ml > drunk_ml_per_minute
+// Returns what the plants drink in this minute. It's their total that's rounded down, so that each
+// day adds up to just the daily amount.
+fn drink_ml(profile: TankProfile, minute: Minute) -> Int {
+  daily_ml = profile.daily_drink_ml()
+  of_day = minute % minutes_per_day
+  daily_ml * (of_day + 1) / minutes_per_day - daily_ml * of_day / minutes_per_day
+}
+
+// The tank has to be topped up every day, or it may run dry.
+pub fn Tank.pass_minute(edit self, minute: Minute) {
+  require @level_ml > drink_ml(@profile, minute)
 
   for edit addition in @mixing { addition.age += 1 }
   for addition in @mixing.filter(addition => addition.age > travel_minutes) {
@@ -56,8 +62,9 @@ pub fn Tank.pass_minute(edit self) {
 
   @mixing.retain(addition => addition.age < @profile.mixing_minutes)
 
-  @level_ml -= drunk_ml_per_minute
-  @ec -= @ec * (nutrient_appetite - 1.0) * F64(drunk_ml_per_minute) / F64(@level_ml)
+  drunk_ml = drink_ml(@profile, minute)
+  @level_ml -= drunk_ml
+  @ec -= @ec * (nutrient_appetite - 1.0) * F64(drunk_ml) / F64(@level_ml)
   @ph += ph_rise_per_minute
 }
 

@@ -5,7 +5,7 @@ fn full_tank(profile: TankProfile = usual_tank) -> Tank {
 }
 
 fn after(take tank: Tank, minutes: Int) -> Tank {
-  for _ in 0..minutes { tank.pass_minute() }
+  for minute in 0..minutes { tank.pass_minute(minute) }
   tank
 }
 
@@ -39,6 +39,19 @@ test "in a day the plants drink 10 L, lower the EC and raise the pH" {
   tank = after(full_tank(), 1440)
   expect tank.level_ml == 89_920 and tank.ec.round() == 1328.0
   expect tank.ph.to_fixed(2) == "6.19"
+}
+
+test "in m minutes the plants drink m/1440 of the daily amount, and a top-up puts it back" (
+  profile: TankProfile,
+) {
+  var tank = full_tank(profile)
+  full_ml = profile.litres * 1000
+  for minute in 0..2160 {
+    expect full_ml - tank.level_ml == profile.daily_drink.units * 10 * minute / 1440
+    tank.pass_minute(minute)
+  }
+
+  expect tank.top_up() == profile.daily_drink.units * 15 and tank.level_ml == full_ml
 }
 
 test "a top-up fills the tank, and moves it toward fresh water as it mixes" {
