@@ -134,3 +134,289 @@ test "a bad option is refused, and nothing runs" {
   expect run(arguments) == 2 and Stdout.out == ""
   expect Log.lines.any(line => line.contains(complaint))
 }
+
+test "a day in the default tank" {
+  expect run("--takeover 30 --every 720") == 0
+  expect Stdout.out == """
+    * marks pulses that differ. A pulse in brackets is a shadow, and didn't run.
+
+                       old controller               new controller
+      minute day time     EC    pH  pulse              EC    pH  pulse
+    *      0   1 00:00  1102  6.51  nutrient 10 mL    1102  6.51  (nutrient 30 mL)
+    *      5   1 00:05  1103  6.50  nutrient 10 mL    1103  6.50  (nutrient 30 mL)
+    *     10   1 00:10  1106  6.50  nutrient 10 mL    1106  6.50  (nutrient 30 mL)
+    *     15   1 00:15  1127  6.49  nutrient 10 mL    1127  6.49  (nutrient 30 mL)
+    *     20   1 00:20  1158  6.50  nutrient 10 mL    1158  6.50  (nutrient 30 mL)
+    *     25   1 00:25  1197  6.50  nutrient 10 mL    1197  6.50  (nutrient 23 mL)
+    *     30   1 00:30  1236  6.51  nutrient 10 mL    1236  6.51  nutrient 13 mL    takeover
+    *     35   1 00:35  1275  6.51  nutrient 10 mL    1275  6.51  -
+    *     40   1 00:40  1315  6.51  nutrient 10 mL    1317  6.51  -
+    *     45   1 00:45  1354  6.51  nutrient 10 mL    1352  6.51  -
+    *     50   1 00:50  1394  6.52  -                 1377  6.52  acid 15 mL
+    *     55   1 00:55  1432  6.51  -                 1385  6.51  acid 15 mL
+    *     60   1 01:00  1467  6.52  -                 1390  6.49  acid 15 mL
+    *     65   1 01:05  1485  6.51  acid 5 mL         1387  6.41  acid 13 mL
+    *     70   1 01:10  1494  6.51  acid 5 mL         1388  6.30  -
+    *     75   1 01:15  1498  6.51  acid 5 mL         1390  6.16  -
+    *     80   1 01:20  1497  6.47  acid 5 mL         1389  6.03  -
+    *     85   1 01:25  1497  6.45  acid 5 mL         1389  5.97  -
+    *     90   1 01:30  1496  6.40  acid 5 mL         1388  5.94  -
+    *     95   1 01:35  1497  6.35  acid 5 mL         1389  5.94  -
+    *    100   1 01:40  1497  6.31  acid 5 mL         1389  5.95  acid 4 mL
+    *    105   1 01:45  1497  6.25  acid 5 mL         1389  5.94  -
+    *    110   1 01:50  1497  6.20  acid 5 mL         1389  5.93  -
+    *    115   1 01:55  1497  6.15  acid 5 mL         1389  5.92  -
+    *    120   1 02:00  1495  6.10  acid 5 mL         1387  5.90  -
+    *    125   1 02:05  1495  6.05  acid 5 mL         1387  5.90  -
+    *    130   1 02:10  1493  6.00  acid 5 mL         1385  5.90  -
+    *    135   1 02:15  1494  5.95  acid 5 mL         1385  5.90  -
+    *    160   1 02:40  1493  5.79  -                 1385  5.92  nutrient 5 mL
+    *    300   1 05:00  1489  5.80  -                 1401  5.94  acid 4 mL
+    *    450   1 07:30  1477  5.83  -                 1390  5.93  acid 4 mL
+    *    475   1 07:55  1475  5.84  -                 1388  5.89  nutrient 4 mL
+    *    480   1 08:00  1476  5.85  -                 1389  5.90  nutrient 10 mL    top-up 3.36 L
+    *    500   1 08:20  1441  5.89  -                 1403  5.94  acid 6 mL
+    *    700   1 11:40  1428  5.95  acid 5 mL         1399  5.93  acid 4 mL
+    *    705   1 11:45  1424  5.95  acid 5 mL         1395  5.94  -
+         720   1 12:00  1422  5.87  -                 1393  5.89  -
+    *    735   1 12:15  1417  5.84  -                 1388  5.89  nutrient 5 mL
+    *    905   1 15:05  1414  5.88  -                 1406  5.93  acid 4 mL
+    *   1115   1 18:35  1397  5.92  -                 1389  5.92  acid 4 mL
+    *   1175   1 19:35  1397  5.94  acid 5 mL         1389  5.90  -
+    *   1180   1 19:40  1397  5.94  acid 5 mL         1389  5.91  -
+    *   1220   1 20:20  1393  5.82  -                 1385  5.89  nutrient 5 mL
+    *   1275   1 21:15  1392  5.85  -                 1405  5.93  acid 4 mL
+    *   1285   1 21:25  1388  5.84  nutrient 10 mL    1401  5.91  -
+
+      day 1, old: nutrient 110 of 200 mL, acid 95 of 150 mL, EC 1101 to 1499, pH 5.77 to 6.52
+      day 1, new: nutrient 102 of 200 mL, acid 92 of 150 mL, EC 1101 to 1413, pH 5.87 to 6.52
+
+
+    """
+}
+
+test "a day in a small tank, with small pulses" {
+  expect run("--takeover 12 --every 720 --tank 40 --drink 6.5 --nutrient-pulse 4 --acid-pulse 2")
+    == 0
+  expect Stdout.out == """
+    * marks pulses that differ. A pulse in brackets is a shadow, and didn't run.
+
+                       old controller               new controller
+      minute day time     EC    pH  pulse              EC    pH  pulse
+    *      0   1 00:00  1102  6.51  nutrient 4 mL     1102  6.51  (nutrient 12 mL)
+    *      5   1 00:05  1103  6.50  nutrient 4 mL     1103  6.50  (nutrient 12 mL)
+    *     10   1 00:10  1106  6.50  nutrient 4 mL     1106  6.50  (nutrient 12 mL)
+          12   1 00:12  1115  6.50  -                 1115  6.50  -                 takeover
+    *     15   1 00:15  1127  6.49  nutrient 4 mL     1127  6.49  nutrient 12 mL
+    *     20   1 00:20  1158  6.50  nutrient 4 mL     1158  6.50  nutrient 5 mL
+    *     25   1 00:25  1197  6.50  nutrient 4 mL     1211  6.50  -
+    *     30   1 00:30  1235  6.51  nutrient 4 mL     1275  6.51  -
+    *     35   1 00:35  1274  6.51  nutrient 4 mL     1336  6.51  -
+    *     40   1 00:40  1314  6.51  nutrient 4 mL     1372  6.51  acid 6 mL
+    *     45   1 00:45  1353  6.51  nutrient 4 mL     1383  6.51  acid 6 mL
+    *     50   1 00:50  1393  6.52  -                 1386  6.49  acid 6 mL
+    *     55   1 00:55  1431  6.51  -                 1385  6.41  acid 5 mL
+    *     65   1 01:05  1484  6.51  acid 2 mL         1384  6.15  -
+    *     70   1 01:10  1493  6.51  acid 2 mL         1385  6.04  -
+    *     75   1 01:15  1496  6.51  acid 2 mL         1386  5.98  -
+    *     80   1 01:20  1496  6.47  acid 2 mL         1385  5.94  -
+    *     85   1 01:25  1495  6.45  acid 2 mL         1384  5.95  acid 1 mL
+    *     90   1 01:30  1494  6.40  acid 2 mL         1383  5.94  -
+    *     95   1 01:35  1495  6.35  acid 2 mL         1384  5.94  -
+    *    100   1 01:40  1495  6.31  acid 2 mL         1384  5.93  -
+    *    105   1 01:45  1495  6.25  acid 2 mL         1384  5.93  nutrient 1 mL
+    *    110   1 01:50  1494  6.20  acid 2 mL         1384  5.92  -
+    *    115   1 01:55  1495  6.15  acid 2 mL         1386  5.92  -
+    *    120   1 02:00  1492  6.10  acid 2 mL         1386  5.92  -
+    *    125   1 02:05  1492  6.05  acid 2 mL         1389  5.92  -
+    *    130   1 02:10  1490  6.00  acid 2 mL         1389  5.92  -
+    *    135   1 02:15  1490  5.95  acid 2 mL         1390  5.92  -
+    *    185   1 03:05  1487  5.77  -                 1387  5.92  nutrient 1 mL
+    *    205   1 03:25  1486  5.78  -                 1394  5.94  acid 1 mL
+    *    255   1 04:15  1479  5.79  -                 1389  5.92  nutrient 1 mL
+    *    275   1 04:35  1478  5.80  -                 1397  5.93  acid 1 mL
+    *    360   1 06:00  1475  5.82  -                 1396  5.93  acid 1 mL
+    *    390   1 06:30  1468  5.81  -                 1390  5.89  nutrient 1 mL
+    *    480   1 08:00  1461  5.85  -                 1394  5.92  nutrient 8 mL     top-up 2.17 L
+    *    500   1 08:20  1406  5.92  -                 1404  5.99  acid 5 mL
+    *    515   1 08:35  1391  5.94  acid 2 mL         1405  5.95  -
+    *    520   1 08:40  1392  5.94  acid 2 mL         1407  5.91  -
+    *    550   1 09:10  1389  5.83  nutrient 4 mL     1403  5.88  -
+    *    685   1 11:25  1416  5.86  -                 1390  5.91  nutrient 2 mL
+         720   1 12:00  1416  5.87  -                 1410  5.91  -
+    *    780   1 13:00  1411  5.88  -                 1406  5.93  acid 1 mL
+    *    855   1 14:15  1403  5.89  -                 1398  5.92  acid 1 mL
+    *    945   1 15:45  1394  5.92  -                 1388  5.92  nutrient 1 mL
+    *    990   1 16:30  1396  5.92  -                 1401  5.92  acid 1 mL
+    *   1025   1 17:05  1389  5.93  nutrient 4 mL     1394  5.90  -
+    *   1030   1 17:10  1388  5.93  nutrient 4 mL     1393  5.90  -
+    *   1065   1 17:45  1473  5.94  acid 2 mL         1393  5.91  -
+    *   1070   1 17:50  1473  5.94  acid 2 mL         1392  5.91  -
+    *   1105   1 18:25  1470  5.84  -                 1390  5.91  nutrient 1 mL
+    *   1125   1 18:45  1465  5.85  -                 1394  5.93  acid 2 mL
+    *   1175   1 19:35  1461  5.86  -                 1392  5.88  nutrient 1 mL
+    *   1285   1 21:25  1448  5.87  -                 1390  5.89  nutrient 2 mL
+    *   1430   1 23:50  1437  5.91  -                 1402  5.93  acid 1 mL
+
+      day 1, old: nutrient 52 of 200 mL, acid 38 of 150 mL, EC 1101 to 1497, pH 5.76 to 6.52
+      day 1, new: nutrient 48 of 200 mL, acid 38 of 150 mL, EC 1101 to 1416, pH 5.86 to 6.52
+
+
+    """
+}
+
+test "a day in a large tank that mixes slowly, with strong doses" {
+  expect run(
+    "--takeover 22 --every 720 --tank 400 --drink 37.25 --mixing 47 --nutrient-strength 750"
+      + " --acid-strength 2.5 --nutrient-pulse 20 --acid-pulse 12 --acid-limit 120"
+  ) == 0
+  expect Stdout.out == """
+    * marks pulses that differ. A pulse in brackets is a shadow, and didn't run.
+
+                       old controller               new controller
+      minute day time     EC    pH  pulse              EC    pH  pulse
+    *      0   1 00:00  1102  6.51  nutrient 20 mL    1102  6.51  (nutrient 60 mL)
+    *      5   1 00:05  1103  6.50  nutrient 20 mL    1103  6.50  (nutrient 60 mL)
+    *     10   1 00:10  1102  6.50  nutrient 20 mL    1102  6.50  (nutrient 60 mL)
+    *     15   1 00:15  1110  6.49  nutrient 20 mL    1110  6.49  (nutrient 60 mL)
+    *     20   1 00:20  1120  6.50  nutrient 20 mL    1120  6.50  (nutrient 60 mL)
+          22   1 00:22  1127  6.50  -                 1127  6.50  -                 takeover
+    *     25   1 00:25  1135  6.50  nutrient 20 mL    1135  6.50  nutrient 58 mL
+    *     30   1 00:30  1154  6.51  nutrient 20 mL    1154  6.51  -
+    *     35   1 00:35  1178  6.51  nutrient 20 mL    1182  6.51  -
+    *     40   1 00:40  1206  6.51  nutrient 20 mL    1216  6.51  -
+    *     45   1 00:45  1237  6.51  nutrient 20 mL    1249  6.51  -
+    *     75   1 01:15  1428  6.52  -                 1391  6.52  acid 36 mL
+    *     80   1 01:20  1445  6.51  -                 1393  6.51  acid 36 mL
+    *     85   1 01:25  1458  6.52  -                 1394  6.51  acid 25 mL
+    *     95   1 01:35  1471  6.52  acid 12 mL        1393  6.41  -
+    *    100   1 01:40  1473  6.53  acid 12 mL        1394  6.34  -
+    *    105   1 01:45  1473  6.52  acid 12 mL        1394  6.27  -
+    *    110   1 01:50  1473  6.51  acid 12 mL        1394  6.19  -
+    *    115   1 01:55  1473  6.48  acid 12 mL        1394  6.12  -
+    *    120   1 02:00  1471  6.45  acid 12 mL        1392  6.05  -
+    *    125   1 02:05  1471  6.42  acid 12 mL        1392  5.99  -
+    *    130   1 02:10  1469  6.37  acid 12 mL        1390  5.94  -
+    *    135   1 02:15  1470  6.31  acid 12 mL        1391  5.93  -
+    *    140   1 02:20  1472  6.25  acid 12 mL        1393  5.93  -
+    *    230   1 03:50  1467  5.79  -                 1388  5.94  acid 7 mL
+    *    280   1 04:40  1467  5.80  -                 1389  5.90  nutrient 10 mL
+    *    405   1 06:45  1456  5.83  -                 1397  5.94  acid 7 mL
+    *    480   1 08:00  1454  5.85  -                 1395  5.91  nutrient 27 mL    top-up 12.42 L
+    *    530   1 08:50  1415  5.89  -                 1406  5.94  acid 7 mL
+    *    590   1 09:50  1409  5.92  -                 1402  5.93  acid 2 mL
+         720   1 12:00  1404  5.93  -                 1397  5.93  -
+    *    845   1 14:05  1397  5.96  -                 1389  5.96  nutrient 5 mL
+
+      day 1, old: nutrient 200 of 200 mL, acid 120 of 120 mL, EC 1101 to 1474, pH 5.78 to 6.53
+      day 1, new: nutrient 200 of 200 mL, acid 120 of 120 mL, EC 1101 to 1407, pH 5.88 to 6.52
+
+
+    """
+}
+
+test "a day in a thirsty tank, with outages" {
+  expect run(
+    "--takeover 0 --every 720 --tank 40 --drink 20 --mixing 30 --start-ec 900 --outage 0-300"
+      + " --outage 483-484"
+  ) == 0
+  expect Stdout.out == """
+    * marks pulses that differ. A pulse in brackets is a shadow, and didn't run.
+
+                       old controller               new controller
+      minute day time     EC    pH  pulse              EC    pH  pulse
+           0   1 00:00 stale stale  -                stale stale  -                 takeover, sensors out
+    *    300   1 05:00   857  6.56  nutrient 10 mL     857  6.56  nutrient 30 mL    sensors back
+    *    305   1 05:05   853  6.56  nutrient 10 mL     853  6.56  nutrient 18 mL
+    *    310   1 05:10   862  6.56  nutrient 10 mL     887  6.56  -
+    *    315   1 05:15   892  6.57  nutrient 10 mL     965  6.57  -
+    *    320   1 05:20   946  6.56  nutrient 10 mL    1067  6.56  -
+    *    325   1 05:25  1023  6.56  nutrient 10 mL    1174  6.56  -
+    *    330   1 05:30  1120  6.56  nutrient 10 mL    1280  6.56  -
+    *    335   1 05:35  1230  6.57  nutrient 10 mL    1351  6.57  acid 15 mL
+    *    340   1 05:40  1340  6.57  nutrient 10 mL    1375  6.57  acid 8 mL
+    *    370   1 06:10  1837  6.57  acid 5 mL         1377  5.96  nutrient 2 mL
+    *    375   1 06:15  1847  6.57  acid 5 mL         1373  5.93  -
+    *    380   1 06:20  1851  6.55  acid 5 mL         1377  5.92  -
+    *    385   1 06:25  1849  6.51  acid 5 mL         1379  5.92  -
+    *    390   1 06:30  1845  6.44  acid 5 mL         1380  5.91  -
+    *    395   1 06:35  1845  6.35  acid 5 mL         1385  5.92  -
+    *    400   1 06:40  1843  6.23  acid 5 mL         1387  5.92  -
+    *    405   1 06:45  1840  6.10  acid 5 mL         1387  5.94  -
+    *    410   1 06:50  1838  5.95  acid 5 mL         1386  5.94  -
+    *    415   1 06:55  1836  5.80  -                 1384  5.93  nutrient 1 mL
+    *    460   1 07:40  1817  5.28  -                 1381  5.93  nutrient 2 mL
+    *    480   1 08:00  1813  5.30  -                 1391  5.95  nutrient 20 mL    top-up 6.67 L
+         483   1 08:03 stale stale  -                stale stale  -                 sensors out
+         484   1 08:04  1811  5.31  -                 1395  5.96  -                 sensors back
+    *    510   1 08:30  1581  5.58  -                 1393  6.15  acid 10 mL
+    *    560   1 09:20  1544  5.63  -                 1384  5.93  nutrient 1 mL
+    *    590   1 09:50  1532  5.64  -                 1383  5.94  nutrient 2 mL
+    *    620   1 10:20  1524  5.65  -                 1396  5.95  acid 2 mL
+    *    655   1 10:55  1511  5.64  -                 1386  5.89  nutrient 1 mL
+    *    710   1 11:50  1500  5.66  -                 1386  5.90  nutrient 2 mL
+         720   1 12:00  1497  5.66  -                 1386  5.91  -
+    *    785   1 13:05  1475  5.67  -                 1385  5.92  nutrient 2 mL
+    *    815   1 13:35  1472  5.68  -                 1402  5.93  acid 1 mL
+    *    860   1 14:20  1453  5.69  -                 1387  5.91  nutrient 1 mL
+    *    910   1 15:10  1442  5.69  -                 1388  5.91  nutrient 1 mL
+    *    940   1 15:40  1434  5.70  -                 1391  5.92  acid 1 mL
+    *    970   1 16:10  1429  5.70  -                 1387  5.90  nutrient 1 mL
+    *    985   1 16:25  1416  5.70  -                 1378  5.89  nutrient 1 mL
+    *   1020   1 17:00  1409  5.72  -                 1391  5.91  nutrient 1 mL
+    *   1060   1 17:40  1398  5.73  -                 1393  5.92  acid 1 mL
+    *   1090   1 18:10  1390  5.73  -                 1385  5.89  nutrient 2 mL
+    *   1095   1 18:15  1389  5.74  nutrient 10 mL    1384  5.89  -
+    *   1100   1 18:20  1387  5.73  nutrient 10 mL    1385  5.89  -
+    *   1145   1 19:05  1625  5.74  -                 1391  5.89  nutrient 1 mL
+    *   1185   1 19:45  1611  5.75  -                 1392  5.91  nutrient 1 mL
+    *   1220   1 20:20  1595  5.75  -                 1391  5.91  nutrient 1 mL
+    *   1250   1 20:50  1587  5.77  -                 1396  5.92  acid 1 mL
+    *   1280   1 21:20  1577  5.78  -                 1389  5.91  nutrient 1 mL
+    *   1315   1 21:55  1560  5.78  -                 1388  5.90  nutrient 1 mL
+    *   1350   1 22:30  1549  5.79  -                 1392  5.91  nutrient 1 mL
+    *   1385   1 23:05  1535  5.79  -                 1394  5.92  acid 1 mL
+    *   1415   1 23:35  1525  5.80  -                 1386  5.89  nutrient 1 mL
+    *   1430   1 23:50  1516  5.81  -                 1381  5.90  nutrient 1 mL
+
+      day 1, old: nutrient 110 of 200 mL, acid 45 of 150 mL, EC 852 to 1852, pH 5.27 to 6.58
+      day 1, new: nutrient 96 of 200 mL, acid 40 of 150 mL, EC 852 to 1403, pH 5.88 to 6.58
+
+
+    """
+}
+
+test "a day in a tank too small for 1 mL of its nutrient" {
+  expect run(
+    "--takeover 0 --every 720 --tank 10 --drink 1 --mixing 10 --nutrient-strength 5000"
+      + " --nutrient-pulse 1 --acid-pulse 1"
+  ) == 0
+  expect Stdout.out == """
+    * marks pulses that differ. A pulse in brackets is a shadow, and didn't run.
+
+                       old controller               new controller
+      minute day time     EC    pH  pulse              EC    pH  pulse
+    *      0   1 00:00  1102  6.51  nutrient 1 mL     1102  6.51  acid 3 mL         takeover
+    *      5   1 00:05  1103  6.50  nutrient 1 mL     1103  6.50  acid 2 mL
+    *     10   1 00:10  1371  6.50  nutrient 1 mL     1099  6.34  -
+    *     25   1 00:25  2531  6.50  acid 1 mL         1100  6.00  -
+    *     30   1 00:30  2583  6.45  acid 1 mL         1100  5.95  -
+    *     35   1 00:35  2595  6.37  acid 1 mL         1099  5.92  -
+    *     40   1 00:40  2598  6.27  acid 1 mL         1099  5.91  -
+    *     45   1 00:45  2597  6.17  acid 1 mL         1097  5.91  -
+    *     50   1 00:50  2596  6.08  acid 1 mL         1097  5.92  -
+    *     55   1 00:55  2595  5.97  acid 1 mL         1096  5.91  -
+    *    360   1 06:00  2572  5.78  -                 1089  5.98  acid 1 mL
+         480   1 08:00  2558  5.80  -                 1082  5.90  -                 top-up 0.33 L
+    *    615   1 10:15  2473  5.88  -                 1051  5.98  acid 1 mL
+         720   1 12:00  2460  5.89  -                 1044  5.89  -
+    *    905   1 15:05  2446  5.94  acid 1 mL         1039  5.94  -
+    *   1120   1 18:40  2422  5.88  -                 1026  5.98  acid 1 mL
+    *   1430   1 23:50  2396  5.94  acid 1 mL         1015  5.93  -
+
+      day 1, old: nutrient 3 of 200 mL, acid 10 of 150 mL, EC 1101 to 2600, pH 5.70 to 6.51
+      day 1, new: nutrient 0 of 200 mL, acid 9 of 150 mL, EC 1015 to 1104, pH 5.86 to 6.51
+
+
+    """
+}
