@@ -198,6 +198,9 @@ pub fn Controller.decide(
   @ph_error = accumulate(:acid, @ph_error, ph_shortfall)
 
   if pumps.now % check_minutes != 0 { return none }
+
+  proof mul_monotonic(ec_shortfall + @ec_error / trim_minutes, ec_shortfall + 12, level_ml)
+  proof mul_monotonic(ph_shortfall + @ph_error / trim_minutes, ph_shortfall + 3, level_ml)
   @pulse_for(:nutrient, ec_shortfall + @ec_error / trim_minutes, pumps, level_ml)
     else @pulse_for(:acid, ph_shortfall + @ph_error / trim_minutes, pumps, level_ml)
 }
@@ -249,6 +252,8 @@ fn Controller.shortfall(
 // Returns a pulse that moves the reading by up to `demand` steps, if one is needed and allowed.
 // There's none if even 1 mL would move it further.
 fn Controller.pulse_for(self, pump: Pump, demand: Int, pumps: Pumps, level_ml: LevelMl) -> Pulse? {
+  claim if result is some(pulse) { pulse.ml * @profile.strength(pump) <= demand * level_ml }
+
   if demand < tuning(pump).margin { return none }
 
   most = min(largest_pulse(pump, @fixed_pulses), pumps.allowance(pump))
