@@ -10,7 +10,7 @@ import ./pumps { Pumps }
 import ./report { Interval, Report, Row }
 import ./rig { Rig, Setup }
 import ./schedule { Outage, Schedule }
-import ./tank { Tank }
+import ./tank { Tank, drinks_at_most_half, drunk_between }
 
 // Every dose goes through the one function that checks it, logs it and pours it.
 claim never uses Tank.pour except [Rig.step]
@@ -105,6 +105,9 @@ fn compare(options: Options, print: fn([u8]) fails io.Error) {
       and events.is_top_up == (now % 1440 == 480 or options.top_ups.has(now))
   }
 
+  // **Never dry.** Neither tank is ever less than half full.
+  claim before Rig.step(stepped, _) { 2 * stepped.tank.level_ml >= options.tank * 1000 }
+
   setup = Setup {
     profile: TankProfile {
       litres: options.tank,
@@ -124,10 +127,20 @@ fn compare(options: Options, print: fn([u8]) fails io.Error) {
   var timeline = Report.new(options.takeover, options.interval, setup.limits)
 
   print(report.heading)
+  spec var last_filled = 0
   for minute in 0..options.minutes() {
     invariant kept.pumps.now == minute and changed.pumps.now == minute
+    invariant kept.tank.profile == setup.profile and changed.tank.profile == setup.profile
 
+    // Both tanks were filled at the last 08:00 or since, and only lack what was drunk after that.
+    invariant 0 <= last_filled <= minute
+    invariant minute - last_filled <= (minute - 481).floor_mod(1440) + 1
+    invariant kept.tank.missing_ml() == drunk_between(setup.profile, last_filled, minute)
+    invariant changed.tank.missing_ml() == kept.tank.missing_ml()
+
+    proof drinks_at_most_half(setup.profile, last_filled, minute)
     events = timetable.events(minute)
+    spec last_filled = if events.is_top_up { minute } else { last_filled }
     print(timeline.add(Row { minute, kept: kept.step(events), changed: changed.step(events) }))
   }
 }

@@ -3,7 +3,7 @@ import ./controller { Controller }
 import ./legacy { Legacy, OldController, Smoother }
 import ./measures { Amounts, FixedPulses, Minute, Pulse, Reading, TankProfile, WaterMl, day_of }
 import ./pumps { Dose, Pumps, given_on }
-import ./tank { Tank }
+import ./tank { Tank, drinks_at_most_half, drunk_between }
 
 pub data Setup {
   profile: TankProfile,
@@ -37,7 +37,7 @@ pub UnsafePulse is Shown {
 pub type Rig {
   pub readonly pumps: Pumps,
   pub readonly takeover: Minute?,
-  tank: Tank,
+  pub readonly tank: Tank,
   smoother: Smoother,
   old_controller: OldController,
   new_controller: Controller,
@@ -48,7 +48,7 @@ pub fn Rig.new(setup: Setup, takeover: Minute?) -> Rig {
   claim result.pumps.limits == setup.limits and result.pumps.doses.is_empty()
   claim result.pumps.now == 0 and result.takeover == takeover
   claim result.pumps.mixing_minutes == setup.profile.mixing_minutes
-  claim result.tank.profile == setup.profile
+  claim result.tank.profile == setup.profile and result.tank.missing_ml() == 0
   claim identical(
     result.new_controller,
     Controller.new(setup.profile, setup.fixed_pulses, setup.target),
@@ -70,6 +70,14 @@ pub fn Rig.new(setup: Setup, takeover: Minute?) -> Rig {
 }
 
 pub fn Rig.step(edit self, events: Events) -> Step {
+  proved require @tank.is_half_full()
+
+  // A top-up fills the tank, and only the plants take water from it.
+  claim if succeeds {
+    drunk = drunk_between(@tank.profile, old @pumps.now, @pumps.now)
+    @tank.missing_ml() == drunk + if events.is_top_up { 0 } else { (old @tank).missing_ml() }
+  }
+
   // **Counted once.** The pulse that's reported is logged once and poured once, and no other is.
   claim if succeeds and result.ran is some(pulse) {
     @pumps.doses == old @pumps.doses + [Dose { minute: old @pumps.now, pulse }]
@@ -176,6 +184,7 @@ pub fn Rig.step(edit self, events: Events) -> Step {
   }
 
   step = Step { reading, water_ml, ran, wanted, used_today: @pumps.used_today }
+  proof drinks_at_most_half(@tank.profile, now, now + 1)
   @tank.pass_minute(now)
   @pumps.pass_minute()
   step

@@ -1,4 +1,5 @@
-// A simple model of the tank, its plants and its probes. The controllers never see inside it.
+// A simple model of the tank, its plants and its probes. The controllers only see its samples,
+// and the new one its level and top-ups.
 import random
 import ./measures {
   LevelMl, Minute, Ph, Pulse, Pump, Reading, TankProfile, WaterMl, fresh_water, minutes_per_day,
@@ -46,14 +47,33 @@ pub fn Tank.top_up(edit self) -> WaterMl {
 // Returns what the plants drink in this minute. It's their total that's rounded down, so that each
 // day adds up to just the daily amount.
 fn drink_ml(profile: TankProfile, minute: Minute) -> Int {
+  claim result == drunk_between(profile, minute, minute + 1)
+
   daily_ml = profile.daily_drink_ml()
-  of_day = minute % minutes_per_day
-  daily_ml * (of_day + 1) / minutes_per_day - daily_ml * of_day / minutes_per_day
+  daily_ml * (minute + 1) / minutes_per_day - daily_ml * minute / minutes_per_day
 }
 
-// The tank has to be topped up every day, or it may run dry.
+pub spec fn drunk_between(profile: TankProfile, from: Int, to: Int) -> Int {
+  daily_ml = profile.daily_drink.units * 10
+  daily_ml * to / 1440 - daily_ml * from / 1440
+}
+
+pub proof fn drinks_at_most_half(profile: TankProfile, from: Int, to: Int) {
+  require 0 <= from <= to <= from + 1440
+  claim 0 <= drunk_between(profile, from, to) <= profile.litres * 500
+
+  mul_monotonic(from, to, profile.daily_drink.units * 10)
+  mul_monotonic(to, from + 1440, profile.daily_drink.units * 10)
+}
+
+pub spec fn Tank.missing_ml(self) -> Int { @profile.litres * 1000 - @level_ml }
+pub spec fn Tank.is_half_full(self) -> Bool { @level_ml >= @profile.litres * 500 }
+
 pub fn Tank.pass_minute(edit self, minute: Minute) {
-  require @level_ml > drink_ml(@profile, minute)
+  // **Never dry.** There's always more in the tank than the plants are about to drink.
+  proved require @level_ml > drunk_between(@profile, minute, minute + 1)
+  claim @level_ml == old @level_ml - drunk_between(@profile, minute, minute + 1)
+  claim @profile == old @profile
 
   for edit addition in @mixing { addition.age += 1 }
   for addition in @mixing.filter(addition => addition.age > travel_minutes) {
