@@ -233,6 +233,41 @@ test "whatever the outages and top-ups, the tank ends near the target and never 
   expect readings.last() is some(last) and last.ec >= 1372 and last.ph <= 5.97
 }
 
+type Check = Int where 0 <= it <= 275
+
+// This judges one pulse by the tank, at any level down to half. In a shadow, the old controller's
+// pulse is still wholly unseen at the takeover.
+test "on any tank, the first pulse after the takeover mixes in without going far past the target" (
+  profile: TankProfile,
+  fixed_pulses: FixedPulses,
+  ec: WeakEc?,
+  ph: HighPh,
+  check: Check,
+  has_shadow: Bool,
+) {
+  takeover = 5 * check + if has_shadow { 5 } else { 0 }
+  start = Reading { ec: ec else 3000, ph }
+  var rig = Rig.new(Setup { ..weak_tank, profile, fixed_pulses, start }, takeover)
+  _ = rig.run_for(5 * check, Events { is_stale: true })
+  _ = rig.run_for(takeover - rig.pumps.now)
+  step = rig.step(Events {})
+  seen = step.reading else panic("the sensors are on")
+  pulse = step.ran else return
+  _ = rig.run_for(profile.mixing_minutes - 1, Events { is_stale: true })
+
+  // Noise can add 8 µS/cm or 0.02 pH twice, and the level can sink by a twentieth as the doses mix.
+  mixed = rig.tank.sample(rig.pumps.now)
+  expect match pulse.pump {
+    :nutrient => mixed.ec <= 1400 + 12 + 16 + (1400 - seen.ec) / 20
+    :acid => mixed.ph.units >= 590 - 3 - 4 - (seen.ph.units - 590) / 20
+  }
+}
+
+test "a 40 L tank lands on the target, though doses for 100 L would take it past 1700" {
+  var rig = Rig.new(Setup { ..weak_tank, profile: TankProfile { ..usual_tank, litres: 40 } }, 0)
+  expect 1380 <= highest_ec(rig.run_for(120)) <= 1420
+}
+
 // Returns the probes' samples for the hour after 10 L of water go into a tank that's on target.
 // The sensors miss those minutes of `gaps`, counted from the top-up, in which nobody decides.
 fn samples_after_top_up(minute: Minute, takeover: Minute, gaps: [Gap]) -> List<Reading> {
