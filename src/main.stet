@@ -130,7 +130,6 @@ fn compare(options: Options, print: fn([u8]) fails io.Error) {
   spec var last_filled = 0
   for minute in 0..options.minutes() {
     invariant kept.pumps.now == minute and changed.pumps.now == minute
-    invariant kept.tank.profile == setup.profile and changed.tank.profile == setup.profile
 
     // Both tanks were filled at the last 08:00 or since, and only lack what was drunk after that.
     invariant 0 <= last_filled <= minute

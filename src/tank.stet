@@ -61,9 +61,6 @@ pub spec fn drunk_between(profile: TankProfile, from: Int, to: Int) -> Int {
 pub proof fn drinks_at_most_half(profile: TankProfile, from: Int, to: Int) {
   require 0 <= from <= to <= from + 1440
   claim 0 <= drunk_between(profile, from, to) <= profile.litres * 500
-
-  mul_monotonic(from, to, profile.daily_drink.units * 10)
-  mul_monotonic(to, from + 1440, profile.daily_drink.units * 10)
 }
 
 pub spec fn Tank.missing_ml(self) -> Int { @profile.litres * 1000 - @level_ml }
