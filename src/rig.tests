@@ -237,16 +237,14 @@ type Check = Int where 0 <= it <= 275
 
 // This judges one pulse by the tank, at any level down to half. In a shadow, the old controller's
 // pulse is still wholly unseen at the takeover.
-test "on any tank, the first pulse after the takeover mixes in without going far past the target" (
+fn expect_first_pulse_fits(
   profile: TankProfile,
   fixed_pulses: FixedPulses,
-  ec: WeakEc?,
-  ph: HighPh,
+  start: Reading,
   check: Check,
   has_shadow: Bool,
 ) {
   takeover = 5 * check + if has_shadow { 5 } else { 0 }
-  start = Reading { ec: ec else 3000, ph }
   var rig = Rig.new(Setup { ..weak_tank, profile, fixed_pulses, start }, takeover)
   _ = rig.run_for(5 * check, Events { is_stale: true })
   _ = rig.run_for(takeover - rig.pumps.now)
@@ -261,6 +259,23 @@ test "on any tank, the first pulse after the takeover mixes in without going far
     :nutrient => mixed.ec <= 1400 + 12 + 16 + (1400 - seen.ec) / 20
     :acid => mixed.ph.units >= 590 - 3 - 4 - (seen.ph.units - 590) / 20
   }
+}
+
+test "on any tank, the first pulse after the takeover mixes in without going far past the target" (
+  profile: TankProfile,
+  fixed_pulses: FixedPulses,
+  start: Reading,
+  check: Check,
+  has_shadow: Bool,
+) {
+  expect_first_pulse_fits(profile, fixed_pulses, start, check, has_shadow)
+}
+
+test "nor does it go far past the target on a tank that's nearly half empty" {
+  mixing_minutes = each(10, 60)
+  profile = TankProfile { ..usual_tank, litres: 40, daily_drink: 20, mixing_minutes }
+  start = Reading { ec: each(1600, 3000), ph: 6.20 }
+  expect_first_pulse_fits(profile, usual_pulses, start, check: 275, has_shadow: each(false, true))
 }
 
 test "a 40 L tank lands on the target, though doses for 100 L would take it past 1700" {
