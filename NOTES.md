@@ -1,7 +1,9 @@
 # Notes
 
 ## Open questions about the spec
-None.
+- **Should the estimate allow more time on a tank that mixes quickly?** It follows the ticket, and
+  keeps rule 7, but the tank itself can go further. The EC reaches 1547 for a target of 1400 with
+  `--takeover 0 --tank 10 --drink 1 --mixing 11 --nutrient-strength 748 --start-ec 200`.
 
 ## Rules that must always hold
 1. No pump gives more than its limit in a day. Every dose counts exactly once, whichever controller
@@ -45,6 +47,7 @@ None.
 - After a missed sample the smoothing starts again, so what's mixing shows sooner. The new controller
   expects water 4 minutes sooner, but not doses, so part of a pulse may come a few checks late.
 - A top-up always fills the tank, and only the new controller is told of it.
+- A decimal option is judged by its value, so `--drink 6.500` is 6.5, and `--drink 6.505` is refused.
 - `--outage 600-660` is stale from minute 600 to 659, for both probes. It may run past the last day,
   but a takeover, top-up or outage that begins after the run is refused.
 - The probes' noise is the same in both tanks and in every run, so the same options print the same

@@ -18,7 +18,7 @@ It prints each pulse that differs, both tanks' readings, and each day's totals. 
                        old controller               new controller
       minute day time     EC    pH  pulse              EC    pH  pulse
     *     25   1 00:25  1197  6.50  nutrient 10 mL    1197  6.50  (nutrient 23 mL)
-    *     30   1 00:30  1236  6.51  nutrient 10 mL    1236  6.51  nutrient 14 mL    takeover
+    *     30   1 00:30  1236  6.51  nutrient 10 mL    1236  6.51  nutrient 13 mL    takeover
     *     35   1 00:35  1275  6.51  nutrient 10 mL    1275  6.51  -
          180   1 03:00  1493  5.78  -                 1389  5.89  -
 
@@ -31,26 +31,46 @@ This run has a tight limit, a sensor outage, and an extra top-up just before the
 
     tmp/main --days 3 --takeover 2500 --nutrient-limit 80 --outage 1800-2100 --top-up 2495
 
+To try your own tank, describe it. These options apply to both copies.
+
+| Option | Meaning | Range | Default |
+|-|-|-|-|
+| `--tank L` | litres when full | 10–2000 | 100 |
+| `--drink L` | litres drunk daily | 0 to half the tank | 10.08 |
+| `--mixing MINUTES` | the mixing period | 10–60 | 20 |
+| `--nutrient-strength EC` | what 1 mL adds to 1 L | 50–5000 | 400 |
+| `--acid-strength PH` | what 1 mL takes off 1 L | 0.10–20 | 1.00 |
+| `--nutrient-pulse ML` | the old controller's fixed pulse | 1–20 | 10 |
+| `--acid-pulse ML` | likewise | 1–20 | 5 |
+
+The drink and the acid's strength take up to two decimals, and the rest are whole. A tank of 20 L or
+less needs a `--drink`, since the default is more than half of it.
+
+    tmp/main --takeover 12 --tank 40 --drink 6.5 --nutrient-pulse 4 --acid-pulse 2
+
 `--help` lists the options. It exits with 2 for a bad one, and with 1 if the old controller asks
 for an unsafe pulse. A 45-day crop takes under a second.
 
 ## How it works
-- **The tank** (src/tank.stet) holds 100 L. The plants drink 10 L a day, and it's filled with fresh
-  water at 08:00. 1 mL of nutrient adds 4 µS/cm, and 1 mL of acid takes off 0.01 pH. Nothing shows
-  for 5 minutes, and the mixing period is 20.
+- **The tank** (src/tank.stet) is drunk from all day, and is filled with fresh water at 08:00. An
+  addition shows nothing for 5 minutes, and blends in evenly over the rest of the mixing period.
 - **The old controller** (legacy/) gives a fixed pulse every five minutes while a reading is off.
 - **The new controller** (src/controller.stet) sizes a pulse to what will be missing once the doses
-  and top-ups have mixed in, and adds a little for error that has accumulated.
+  and top-ups have mixed in, and adds a little for error that has accumulated. It goes by the litres
+  that are left, and gives nothing if even 1 mL would be too much.
 - **The pumps** (src/pumps.stet) keep the one log of doses, so the takeover has nothing to copy.
 
 ## What's proved
-These hold for any readings and any takeover minute, with the limits, targets, outages and top-ups
-that the options give.
+These hold for any readings and any takeover minute, with the tank, pulses, limits, targets, outages
+and top-ups that the options give.
+
+**The tank** never runs dry, and is at least half full at the start of every minute. In a run's first
+m minutes the plants drink m/1440 of the daily amount, rounded down to a mL, and a top-up fills it.
 
 **The pumps**
 - No pump gives more than its limit in a day. Each pulse that runs is poured once and counted once,
   and no other is.
-- The two pumps' doses are at least 20 minutes apart.
+- The two pumps' doses are at least your mixing period apart.
 - No pump runs in a minute whose reading is stale.
 - Only the old controller's pulses run before the takeover, and only the new one's from then on.
 - Each sample is smoothed once, and both controllers are given that same reading.
@@ -59,18 +79,21 @@ Nothing is proved about the C code. While the old controller is in charge, the f
 **checked on every pulse**, and the run stops before one that would break them.
 
 **What the new controller remembers**
-- Every minute, in the shadow too, it's given the log of real doses, the smoothed reading and the
-  water that was added. The takeover resets nothing that it remembers.
-- Its estimate of what's still mixing counts each dose in the log by its age, whoever gave it. It
-  counts each top-up in the same way, however many overlap, unless it came in a stale minute. A
-  later stale minute doesn't lose it, and only has it show 4 minutes sooner.
+- Every minute, in the shadow too, it's given the log of real doses, the smoothed reading, the water
+  that was added and the level with that water in it. The takeover resets nothing that it remembers.
+- Its estimate of what's still mixing counts each dose in the log by its age, until 4 minutes after
+  the mixing period, whoever gave it. It counts each top-up in the same way, however many overlap,
+  unless it came in a stale minute. A later stale minute doesn't lose it, and only has it show 4
+  minutes sooner.
+- In that estimate, 1 mL moves a reading by its strength divided by the litres that are left. Fresh
+  water is a share of the full tank.
 - In a stale minute it accumulates no error and takes on no top-up.
 - In any other minute, even the first after an outage, it accumulates only that minute's estimated
   shortfall, and only if that's within 40 µS/cm or 0.10 pH. Such a surplus pays error off, down to 0.
 
 **What it gives,** by that estimate, whether or not a top-up is mixing
-- A pulse never goes more than 12 µS/cm or 0.03 pH past the target, and is at most 30 mL of nutrient
-  or 15 mL of acid.
+- A pulse never goes more than 12 µS/cm or 0.03 pH past the target, however low the tank is, and is
+  at most three times the old controller's.
 - If a level is short by 20 µS/cm or 0.05 pH at a check, counting accumulated error, and its pump
   may run, it gets the whole mL that are missing, or as many as one pulse and the day's limit allow.
   The acid waits if the nutrient runs. There are no other pulses.
@@ -78,9 +101,14 @@ Nothing is proved about the C code. While the old controller is in charge, the f
 
 ## What's only tested
 - **How well the estimate matches the tank.** The proofs stop at the estimate. In generated runs
-  from a weak tank that has just been filled, with outages, more top-ups and the default targets,
+  of the default tank and targets, from weak and just filled, with outages and more top-ups,
   the readings never go more than 35 µS/cm or 0.09 pH past the target, and end close to it.
   Samples that are missed between checks deepen the dip after a 10 L top-up by at most 30 µS/cm.
+  On generated tanks, only the first pulse after the takeover is judged by the tank.
 - That a small shortfall which lasts accumulates enough error for a pulse in the end.
 - The C controller and its smoothing, each against a plain version.
-- The tank model, reading the options, and the printout.
+- The model's EC and pH, reading the options, and the printout.
+
+**Other tanks can overshoot by more,** since the estimate fits less well when the mixing period is
+near 10 minutes. In 3,000 random runs by hand, the readings went up to 59 µS/cm or 0.12 pH past the
+target from the default start, and up to 147 µS/cm or 0.18 pH from plain water.
