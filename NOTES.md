@@ -4,11 +4,15 @@
 - **Should the estimate allow more time on a tank that mixes quickly?** It follows the ticket, and
   keeps rule 7, but the tank itself can go further. The EC reaches 1547 for a target of 1400 with
   `--takeover 0 --tank 10 --drink 1 --mixing 11 --nutrient-strength 748 --start-ec 200`.
+- **Should the acid get a turn when the nutrient can't keep up?** The nutrient still goes first, so
+  while it's short and under its limit, no acid runs. That lasts for days with
+  `--takeover 0 --days 10 --tank 2000 --drink 1000 --nutrient-strength 50 --nutrient-limit 100000`.
 
 ## Rules that must always hold
 1. No pump gives more than its limit in a day. Every dose counts exactly once, whichever controller
    asked for it, and the takeover doesn't start the count again.
-2. The two pumps never run within the grower's mixing period, even across the takeover or midnight.
+2. The two pumps never run within the grower's mixing period, even across the takeover or
+   midnight.
 3. No pump runs while the reading is stale.
 4. No catch-up dose builds up while the reading is stale.
 5. The new controller never forgets a dose that's still mixing, even one that the old controller gave.
