@@ -1,27 +1,23 @@
 # Notes
 
 ## Open questions about the spec
-- **Should the estimate allow more time on a tank that mixes quickly?** It follows the ticket, and
-  keeps rule 7, but the tank itself can go further. The EC reaches 1547 for a target of 1400 with
-  `--takeover 0 --tank 10 --drink 1 --mixing 11 --nutrient-strength 748 --start-ec 200`.
-- **Should the acid get a turn when the nutrient can't keep up?** The nutrient still goes first, so
-  while it's short and under its limit, no acid runs. That lasts for days with
-  `--takeover 0 --days 10 --tank 2000 --drink 1000 --nutrient-strength 50 --nutrient-limit 100000`.
+None.
 
 ## Rules that must always hold
 1. No pump gives more than its limit in a day. Every dose counts exactly once, whichever controller
-   asked for it, and the takeover doesn't start the count again.
-2. The two pumps never run within the grower's mixing period, even across the takeover or
-   midnight.
+   asked for it, and neither the takeover nor a hand-back starts the count again.
+2. The two pumps never run within the grower's mixing period, even across the takeover, a
+   hand-back or midnight.
 3. No pump runs while the reading is stale.
 4. No catch-up dose builds up while the reading is stale.
 5. The new controller never forgets a dose that's still mixing, even one that the old controller gave.
    The same goes for a top-up that came in a fresh minute, even before the takeover or an outage.
 6. Only one controller runs the pumps at a time. A shadow pulse never reaches the tank, and never
-   counts toward a limit.
+   counts toward a limit. From a hand-back on, only the old controller's pulses reach the tank.
 7. On any tank, however low, no pulse of the new controller goes more than 12 µS/cm or 0.03 pH past
    the target, by its estimate, even if that means giving nothing.
 8. No tank that's accepted ever runs dry.
+9. A hand-back changes nothing before its minute, and nothing in the tank that kept the old controller.
 
 ## Other rules
 - A day runs from midnight to midnight, and a run starts at midnight. So a pump may give one day's
@@ -33,9 +29,11 @@
 - In a run's first m minutes the plants drink m/1440 of the daily amount, rounded down to a whole mL.
   The daily amount is at most half the tank, even if it's the default.
 - Both controllers decide in minutes that divide by five, so after a takeover at minute 31 the new
-  one's first pulse can come at 35.
+  one's first pulse can come at 35. After a hand-back at minute 12, the old one's can come at 15.
+- After a hand-back, the old controller counts the new one's doses toward the day's limits, and waits
+  for them before it runs the other pump. It doesn't allow for what they'll add to the reading.
 - If both pumps are needed and may run, the nutrient goes first. A pulse that rounds down to 0 mL
-  isn't given, and the acid doesn't wait for it.
+  isn't given, and the acid doesn't wait for it. The acid gets no turn when the nutrient can't keep up.
 - The new controller's pulses are at most three times the old one's, and it cuts one to what's left
   of the day's limit. The old one skips a pulse that doesn't fit whole.
 - The new controller reckons that 1 mL moves a reading by its strength divided by the litres in the
@@ -43,7 +41,7 @@
   is never rounded. Their total rounds up to 1 µS/cm or 0.01 pH, and a pulse rounds down to whole mL.
   Unseen fresh water is a share of the full tank.
 - It takes an addition to be wholly unseen for 8 minutes, and then to fade evenly until 4 minutes
-  after the mixing period ends.
+  after the mixing period ends. That goes for a tank that mixes quickly too.
 - Neither controller can lower the EC or raise the pH. A surplus is left to the plants and top-ups.
 - Error accumulates only while a level is within 40 µS/cm or 0.10 pH of its target, once what's
   mixing is allowed for. A surplus pays it off, but isn't saved up.
