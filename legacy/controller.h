@@ -24,8 +24,12 @@ struct controller {
   int64_t mixed_at[PUMP_COUNT]; /* The minute when each pump's last dose will have mixed in. */
 };
 
-/* Call this once a minute, with NULL for a stale reading. Returns true if it set a pulse to run. */
+/* Call this once a minute while it runs the pumps, with NULL for a stale reading. Returns true if
+ * it set a pulse to run. */
 bool controller_decide(struct controller *controller, int64_t minute, const struct levels *reading,
                        struct pulse *pulse);
+
+/* Counts a pulse that another controller ran in this minute, as if it were one of its own. */
+void controller_record(struct controller *controller, int64_t minute, struct pulse pulse);
 
 #endif

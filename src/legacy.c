@@ -59,3 +59,8 @@ static PulseOrNone legacy_OldController_decide(OldController *self, int64_t minu
   Pump pump = pulse.pump == PUMP_NUTRIENT ? Pump_nutrient : Pump_acid;
   return (PulseOrNone){.is_some = true, .value = {.pump = pump, .ml = pulse.ml}};
 }
+
+static void legacy_OldController_record(OldController *self, int64_t minute, Pulse pulse) {
+  enum pump pump = pulse.pump == Pump_nutrient ? PUMP_NUTRIENT : PUMP_ACID;
+  controller_record(&self->state, minute, (struct pulse){.pump = pump, .ml = (int32_t)pulse.ml});
+}

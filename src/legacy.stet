@@ -22,4 +22,8 @@ pub port Legacy {
 
   // Takes this minute's reading, or none if it's stale. It assumes that its pulse is run.
   OldController.decide(edit self, minute: Minute, reading: Reading?) -> Pulse?
+
+  // Takes a pulse that another controller ran in this minute. It keeps its own daily counts and its
+  // own wait between the pumps, which would miss that pulse otherwise.
+  OldController.record(edit self, minute: Minute, pulse: Pulse)
 }

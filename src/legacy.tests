@@ -72,7 +72,22 @@ test "the old controller keeps to its limits each day, and waits between the pum
   ]
 }
 
-// The old controller's rules, worked out from the list of its pulses so far.
+test "another controller's pulse counts toward the limit of its own day" {
+  (given_at, ml, next) =
+    each((1440, 15, some(nutrient)), (1440, 16, none), (1435, 25, some(nutrient)))
+  var controller = old_controller()
+  controller.record(given_at, Pulse { pump: :nutrient, ml })
+  expect controller.decide(1445, low) == next
+}
+
+test "the other pump waits for another controller's pulse, even across midnight" {
+  var controller = old_controller()
+  controller.record(1430, Pulse { pump: :acid, ml: 1 })
+  weak = Reading { ec: 1000, ph: 5.90 }
+  expect [1435, 1445, 1450].map(minute => controller.decide(minute, weak)) == [none, none, nutrient]
+}
+
+// The old controller's rules, worked out from the list of the pulses that have run so far.
 fn plain_pulse(
   given: [(Int, Pulse)],
   limits: Amounts,
@@ -88,9 +103,10 @@ fn plain_pulse(
     (Pulse { pump: :nutrient, ml: pulses.nutrient }, seen.ec < 1390, limits.nutrient),
     (Pulse { pump: :acid, ml: pulses.acid }, seen.ph > 5.93, limits.acid),
   ] {
-    today = given.count(((at, other)) => other == pulse and at / 1440 == minute / 1440)
-    must_wait = given.any(((at, other)) => other != pulse and minute - at < mixing)
-    if is_needed and not must_wait and (today + 1) * pulse.ml <= limit { return pulse }
+    today = given.filter(((at, other)) => other.pump == pulse.pump and at / 1440 == minute / 1440)
+    used_ml = today.sum(((_, other)) => other.ml)
+    must_wait = given.any(((at, other)) => other.pump != pulse.pump and minute - at < mixing)
+    if is_needed and not must_wait and used_ml + pulse.ml <= limit { return pulse }
   }
 
   none
@@ -104,7 +120,9 @@ table Sight | reading: Reading? {
   both      | low
 }
 
-type Spells = List<(Sight, u8)> where it.size <= 12
+// In a spell that has a pulse, another controller runs the pumps, and gives that pulse at its
+// start.
+type Spells = List<(Sight, u8, Pulse?)> where it.size <= 12
 
 test "the old controller agrees with a plain version around midnight" (
   nutrient_limit: u8,
@@ -116,7 +134,14 @@ test "the old controller agrees with a plain version around midnight" (
   limits = Amounts { nutrient: nutrient_limit, acid: acid_limit }
   var controller = OldController.start(target, limits, mixing, pulses)
   var given = List<(Int, Pulse)>(), minute = 1380
-  for (sight, minutes) in spells {
+  for (sight, minutes, other_pulse) in spells {
+    if other_pulse is some(ran) {
+      controller.record(minute, ran)
+      given.push((minute, ran))
+      minute += Int(minutes) + 1
+      continue
+    }
+
     for _ in 0..minutes {
       pulse = controller.decide(minute, sight.reading)
       expect pulse == plain_pulse(given, limits, mixing, pulses, minute, sight.reading)
