@@ -21,7 +21,7 @@ pub data Step {
   reading: Reading?,  // It's smoothed, and is none if it's stale.
   water_ml: WaterMl,
   ran: Pulse?,
-  wanted: Pulse?,  // The new controller's pulse, which is only a shadow before the takeover.
+  wanted: Pulse?,  // The new controller's pulse, which only runs while it's in charge.
   used_today: Amounts,
 }
 
@@ -37,16 +37,17 @@ pub UnsafePulse is Shown {
 pub type Rig {
   pub readonly pumps: Pumps,
   pub readonly takeover: Minute?,
+  pub readonly hand_back: Minute?,
   pub readonly tank: Tank,
   smoother: Smoother,
   old_controller: OldController,
   new_controller: Controller,
 }
 
-// With no takeover, the old controller stays in charge.
-pub fn Rig.new(setup: Setup, takeover: Minute?) -> Rig {
+// With no takeover, the old controller stays in charge. From a hand-back on, it's in charge again.
+pub fn Rig.new(setup: Setup, takeover: Minute?, hand_back: Minute? = none) -> Rig {
   claim result.pumps.limits == setup.limits and result.pumps.doses.is_empty()
-  claim result.pumps.now == 0 and result.takeover == takeover
+  claim result.pumps.now == 0 and result.takeover == takeover and result.hand_back == hand_back
   claim result.pumps.mixing_minutes == setup.profile.mixing_minutes
   claim result.tank.profile == setup.profile and result.tank.missing_ml() == 0
   claim identical(
@@ -60,6 +61,7 @@ pub fn Rig.new(setup: Setup, takeover: Minute?) -> Rig {
   Rig {
     pumps: Pumps.new(setup.limits, setup.profile.mixing_minutes),
     takeover,
+    hand_back,
     tank: Tank.new(setup.profile, setup.start),
     smoother: Smoother.new(),
     old_controller: OldController.start(
@@ -90,7 +92,9 @@ pub fn Rig.step(edit self, events: Events) -> Step {
   // It starts to mix in the minute that it's logged for.
   claim before Tank.pour(_, _) { Tank.pass_minute never called }
 
-  claim @pumps.limits == old @pumps.limits and @takeover == old @takeover
+  claim @pumps.limits == old @pumps.limits
+    and @takeover == old @takeover
+    and @hand_back == old @hand_back
   claim @pumps.mixing_minutes == old @pumps.mixing_minutes and @tank.profile == old @tank.profile
   claim if succeeds {
     @pumps.now == old @pumps.now + 1 and Tank.pass_minute.calls.size == 1
@@ -158,17 +162,27 @@ pub fn Rig.step(edit self, events: Events) -> Step {
   }
 
   // **Nothing reset.** Only its own decisions change what the new controller remembers, and neither
-  // the smoothing nor the old controller is replaced, not even at the takeover.
+  // the smoothing nor the old controller is replaced, not even at the takeover or a hand-back.
   claim before Controller.decide(asked, _, _, _, _) { identical(asked, old @new_controller) }
   claim every Controller.decide(asked, _, _, _, _) returned _ { identical(asked, @new_controller) }
   claim Legacy.new never called and Legacy.start never called
 
-  // **One in charge.** Only the old controller's pulses run before the takeover, and only the new
-  // one's from that minute on. The new one's are never refused.
-  claim if @takeover is some(minute) and old @pumps.now >= minute {
+  // **One in charge.** Only the new controller's pulses run from the takeover until any hand-back,
+  // and only the old one's before and after. The new one's are never refused.
+  claim if @takeover is some(from)
+      and old @pumps.now >= from
+      and not (@hand_back is some(until) and old @pumps.now >= until) {
     succeeds and result.ran == result.wanted and Legacy.decide never called
   } else {
     if succeeds { last Legacy.decide returned asked and result.ran == asked }
+  }
+
+  // **Ready to resume.** The old controller is told once of each pulse that runs without its being
+  // asked, and of no other.
+  claim if succeeds and result.ran is some(pulse) and Legacy.decide never called {
+    Legacy.record.calls.size == 1 and Legacy.record(minute: old @pumps.now, pulse: pulse) called
+  } else {
+    Legacy.record never called
   }
 
   now = @pumps.now
@@ -177,10 +191,13 @@ pub fn Rig.step(edit self, events: Events) -> Step {
 
   wanted = @new_controller.decide(@pumps, reading, water_ml, @tank.level_ml)
   has_taken_over = @takeover is some(minute) and now >= minute
-  ran = if has_taken_over { wanted } else { @ask_old_controller(reading) }
+  has_handed_back = @hand_back is some(minute) and now >= minute
+  is_new_in_charge = has_taken_over and not has_handed_back
+  ran = if is_new_in_charge { wanted } else { @ask_old_controller(reading) }
   if ran is some(pulse) {
     @pumps.run(pulse)
     @tank.pour(pulse)
+    if is_new_in_charge { @old_controller.record(now, pulse) }
   }
 
   step = Step { reading, water_ml, ran, wanted, used_today: @pumps.used_today }

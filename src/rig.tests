@@ -139,6 +139,47 @@ test "water that was added in the shadow is made up for at the takeover" {
   expect steps.last()?.ran is some(pulse) and pulse.pump == :nutrient and 20 <= pulse.ml <= 22
 }
 
+test "after a hand-back, the old controller gives its fixed pulses from its next check" {
+  var rig = Rig.new(weak_tank, 0, hand_back: each(11, 12, 15))
+  _ = rig.run_for(21)
+  expect rig.pumps.doses.map(dose => (dose.minute, Int(dose.pulse.ml)))
+    == [(0, 30), (5, 30), (10, 13), (15, 10), (20, 10)]
+}
+
+test "both controllers' doses count toward the limit after a hand-back" {
+  // The last 9 mL are too few for one of the old controller's pulses.
+  limits = Amounts { nutrient: 59, acid: 0 }
+  var rig = Rig.new(Setup { ..weak_tank, limits }, 5, hand_back: 6)
+  expect rig.run_for(1440).filter_map(step => step.ran?.ml) == [10, 30, 10]
+}
+
+test "the old controller's acid waits for the new one's last nutrient to mix" {
+  limits = Amounts { nutrient: 30, acid: 5 }
+  var rig = Rig.new(Setup { ..weak_tank, limits }, 0, hand_back: 1)
+  _ = rig.run_for(60)
+  expect rig.pumps.doses.map(dose => (dose.minute, dose.pulse.pump))
+    == [(0, :nutrient), (20, :acid)]
+}
+
+test "a hand-back on a later day counts just that day's doses" {
+  // On each day the new controller uses the whole limit, in one pulse at midnight.
+  (hand_back, second_day) = each((1440, "10 10"), (1441, "25"))
+  limits = Amounts { nutrient: 25, acid: 0 }
+  var rig = Rig.new(Setup { ..weak_tank, limits }, 0, hand_back)
+  _ = rig.run_for(1440)
+  expect rig.run_for(1440).filter_map(step => step.ran?.ml).map(ml => "{ml}").join(" ")
+    == second_day
+}
+
+test "a hand-back changes nothing before its minute, and doesn't start the smoothing again" {
+  // No dose shows for 5 minutes, so until then the readings don't depend on who's in charge.
+  minute = each(11, 15, 31, 60)
+  var staying = Rig.new(weak_tank, 10), leaving = Rig.new(weak_tank, 10, hand_back: minute)
+  expect staying.run_for(minute) == leaving.run_for(minute)
+  expect staying.run_for(6).map(step => step.reading)
+    == leaving.run_for(6).map(step => step.reading)
+}
+
 // Some minutes in which the sensors are on or off throughout, and which may begin with a top-up.
 data Spell { minutes: SpellMinutes, is_stale: Bool, has_top_up: Bool }
 type SpellMinutes = Int where 1 <= it <= 60
@@ -178,7 +219,7 @@ fn expect_rules_hold(first_minute: Int, steps: [Step], limits: Amounts, mixing: 
   }
 }
 
-test "the rules hold around midnight, whenever the takeover, the outages and the top-ups come" (
+test "the rules hold around midnight, whenever the takeover, hand-back, outages and top-ups come" (
   profile: TankProfile,
   fixed_pulses: FixedPulses,
   start: Reading,
@@ -186,10 +227,13 @@ test "the rules hold around midnight, whenever the takeover, the outages and the
   nutrient: u8,
   acid: u8,
   takeover: u8,
+  in_charge: u8?,
   spells: Spells,
 ) {
   limits = Amounts { nutrient, acid }
-  var rig = Rig.new(Setup { profile, fixed_pulses, start, target, limits }, 1380 + Int(takeover))
+  setup = Setup { profile, fixed_pulses, start, target, limits }
+  from = 1380 + Int(takeover)
+  var rig = Rig.new(setup, from, hand_back: in_charge.map(minutes => from + 1 + Int(minutes)))
 
   // Skip to 23:00, so that the first doses come near midnight.
   for _ in 0..1380 {
