@@ -1,5 +1,5 @@
 // Runs two copies of one tank. The first keeps the old controller, and in the second the new one
-// shadows it and then takes over.
+// shadows it and then takes over, until any hand-back.
 import cli
 import io
 import ./measures {
@@ -21,6 +21,7 @@ type Days = u32 where it >= 1
 // Shadows an old hydroponic controller on a model tank, takes over from it, and compares the two.
 data Options {
   takeover: Minute,  // when the new controller takes over
+  hand_back: Minute?,  // when the old controller runs the pumps again, after the takeover
   days: Days = 1,  // how long to run, from midnight
   interval: Interval = 60,  // how often to print the readings
   start_ec: Ec = 1100,  // the tank's first EC, in µS/cm
@@ -42,6 +43,7 @@ data Options {
 
 Options is cli.Cli {
   takeover as "--takeover MINUTE",
+  hand_back as "--hand-back MINUTE",
   interval as "--every MINUTES",
   start_ec as "--start-ec EC",
   start_ph as "--start-ph PH",
@@ -65,6 +67,13 @@ fn Options.minutes(self) -> Size { Int(@days) * minutes_per_day }
 fn read_options() -> Options {
   options = cli.read<Options>("doser")
   end = options.minutes()
+  if options.hand_back is some(minute) and not (options.takeover < minute < end) {
+    fail cli.invalid(
+      "doser",
+      "--hand-back must be later than the takeover, and before the run ends at minute {end}",
+    )
+  }
+
   if options.takeover >= end
       or options.top_ups.any(minute => minute >= end)
       or options.outages.any(outage => outage.from >= end) {
@@ -78,8 +87,8 @@ fn read_options() -> Options {
 }
 
 fn compare(options: Options, print: fn([u8]) fails io.Error) {
-  // The rules are kept for the tank, the limits, the targets and the takeover that the grower gave.
-  claim before Rig.new(setup, takeover) {
+  // The rules are kept for the tank, the limits, the targets and the minutes that the grower gave.
+  claim before Rig.new(setup, takeover, hand_back) {
     setup.limits == Amounts { nutrient: options.nutrient_limit, acid: options.acid_limit }
       and setup.target == Reading { ec: options.target_ec, ph: options.target_ph }
       and setup.profile.litres == options.tank
@@ -90,6 +99,7 @@ fn compare(options: Options, print: fn([u8]) fails io.Error) {
       and setup.fixed_pulses.nutrient == options.nutrient_pulse
       and setup.fixed_pulses.acid == options.acid_pulse
       and (takeover is none or takeover == options.takeover)
+      and hand_back == if takeover is none { none } else { options.hand_back }
   }
 
   // One rig has the takeover and one doesn't. Neither is replaced, which would start its daily
@@ -123,8 +133,9 @@ fn compare(options: Options, print: fn([u8]) fails io.Error) {
   }
 
   timetable = Schedule { outages: options.outages, extra_top_ups: options.top_ups }
-  var kept = Rig.new(setup, takeover: none), changed = Rig.new(setup, options.takeover)
-  var timeline = Report.new(options.takeover, options.interval, setup.limits)
+  var kept = Rig.new(setup, takeover: none)
+  var changed = Rig.new(setup, options.takeover, options.hand_back)
+  var timeline = Report.new(options.takeover, options.hand_back, options.interval, setup.limits)
 
   print(report.heading)
   spec var last_filled = 0

@@ -5,8 +5,6 @@ import ./rig { Step }
 // One minute in both versions: the tank that keeps the old controller, and the one that changes.
 pub data Row { minute: Minute, kept: Step, changed: Step }
 
-fn Row.differs(self) -> Bool { @kept.ran != @changed.wanted }
-
 // The lowest and highest of a day's readings.
 data Range { low: Reading, high: Reading }
 
@@ -21,6 +19,7 @@ fn widened(range: Range?, reading: Reading?) -> Range? {
 
 pub type Report {
   takeover: Minute,
+  hand_back: Minute?,
   interval: Interval,
   limits: Amounts,
   was_stale: Bool = false,
@@ -30,8 +29,13 @@ pub type Report {
 
 pub type Interval = Int where it >= 1
 
-pub fn Report.new(takeover: Minute, interval: Interval, limits: Amounts) -> Report {
-  Report { takeover, interval, limits }
+pub fn Report.new(
+  takeover: Minute,
+  hand_back: Minute?,
+  interval: Interval,
+  limits: Amounts,
+) -> Report {
+  Report { takeover, hand_back, interval, limits }
 }
 
 pub const heading = """
@@ -57,12 +61,15 @@ pub fn Report.add(edit self, row: Row) -> Text {
 }
 
 fn Report.line(self, row: Row) -> Text {
+  is_shadow = row.minute < @takeover
+  pulse = if is_shadow { row.changed.wanted } else { row.changed.ran }
+  differs = row.kept.ran != pulse
   notes = @notes(row)
-  if not row.differs() and notes.is_empty() and row.minute % @interval != 0 { return "" }
+  if not differs and notes.is_empty() and row.minute % @interval != 0 { return "" }
 
-  mark = if row.differs() { "*" } else { " " }
+  mark = if differs { "*" } else { " " }
   kept = side(row.kept.reading, row.kept.ran, is_shadow: false)
-  changed = side(row.changed.reading, row.changed.wanted, is_shadow: row.minute < @takeover)
+  changed = side(row.changed.reading, pulse, is_shadow)
   line = "{mark} {clock(row.minute)} {kept} {changed}  {notes.join(", ")}"
   "{line.trim_end()}\n"
 }
@@ -70,6 +77,7 @@ fn Report.line(self, row: Row) -> Text {
 fn Report.notes(self, row: Row) -> List<Text> {
   var notes = List<Text>()
   if row.minute == @takeover { notes.push("takeover") }
+  if @hand_back == row.minute { notes.push("hand-back") }
 
   water_ml = row.changed.water_ml
   if water_ml > 0 {

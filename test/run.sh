@@ -10,3 +10,6 @@ code=0
 "$PROGRAM" --takeover 1440 2> err || code=$?
 test "$code" = 2
 grep -q 'more --days' err
+
+"$PROGRAM" --help > out
+grep -q -e '--hand-back MINUTE' out
