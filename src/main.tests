@@ -466,3 +466,263 @@ test "a day with a hand-back between checks, while the new controller's doses ar
 
     """
 }
+
+test "a day with a hand-back on a settled tank" {
+  expect run("--takeover 30 --hand-back 360 --every 720") == 0
+  expect Stdout.out == """
+    * marks pulses that differ. A pulse in brackets is a shadow, and didn't run.
+
+                       old controller               new controller
+      minute day time     EC    pH  pulse              EC    pH  pulse
+    *      0   1 00:00  1102  6.51  nutrient 10 mL    1102  6.51  (nutrient 30 mL)
+    *      5   1 00:05  1103  6.50  nutrient 10 mL    1103  6.50  (nutrient 30 mL)
+    *     10   1 00:10  1106  6.50  nutrient 10 mL    1106  6.50  (nutrient 30 mL)
+    *     15   1 00:15  1127  6.49  nutrient 10 mL    1127  6.49  (nutrient 30 mL)
+    *     20   1 00:20  1158  6.50  nutrient 10 mL    1158  6.50  (nutrient 30 mL)
+    *     25   1 00:25  1197  6.50  nutrient 10 mL    1197  6.50  (nutrient 23 mL)
+    *     30   1 00:30  1236  6.51  nutrient 10 mL    1236  6.51  nutrient 13 mL    takeover
+    *     35   1 00:35  1275  6.51  nutrient 10 mL    1275  6.51  -
+    *     40   1 00:40  1315  6.51  nutrient 10 mL    1317  6.51  -
+    *     45   1 00:45  1354  6.51  nutrient 10 mL    1352  6.51  -
+    *     50   1 00:50  1394  6.52  -                 1377  6.52  acid 15 mL
+    *     55   1 00:55  1432  6.51  -                 1385  6.51  acid 15 mL
+    *     60   1 01:00  1467  6.52  -                 1390  6.49  acid 15 mL
+    *     65   1 01:05  1485  6.51  acid 5 mL         1387  6.41  acid 13 mL
+    *     70   1 01:10  1494  6.51  acid 5 mL         1388  6.30  -
+    *     75   1 01:15  1498  6.51  acid 5 mL         1390  6.16  -
+    *     80   1 01:20  1497  6.47  acid 5 mL         1389  6.03  -
+    *     85   1 01:25  1497  6.45  acid 5 mL         1389  5.97  -
+    *     90   1 01:30  1496  6.40  acid 5 mL         1388  5.94  -
+    *     95   1 01:35  1497  6.35  acid 5 mL         1389  5.94  -
+    *    100   1 01:40  1497  6.31  acid 5 mL         1389  5.95  acid 4 mL
+    *    105   1 01:45  1497  6.25  acid 5 mL         1389  5.94  -
+    *    110   1 01:50  1497  6.20  acid 5 mL         1389  5.93  -
+    *    115   1 01:55  1497  6.15  acid 5 mL         1389  5.92  -
+    *    120   1 02:00  1495  6.10  acid 5 mL         1387  5.90  -
+    *    125   1 02:05  1495  6.05  acid 5 mL         1387  5.90  -
+    *    130   1 02:10  1493  6.00  acid 5 mL         1385  5.90  -
+    *    135   1 02:15  1494  5.95  acid 5 mL         1385  5.90  -
+    *    160   1 02:40  1493  5.79  -                 1385  5.92  nutrient 5 mL
+    *    300   1 05:00  1489  5.80  -                 1401  5.94  acid 4 mL
+         360   1 06:00  1485  5.83  -                 1398  5.92  -                 hand-back
+    *    455   1 07:35  1480  5.84  -                 1394  5.94  acid 5 mL
+    *    475   1 07:55  1475  5.84  -                 1388  5.89  nutrient 10 mL
+    *    480   1 08:00  1476  5.85  -                 1389  5.89  nutrient 10 mL    top-up 3.36 L
+    *    510   1 08:30  1431  5.90  -                 1425  5.94  acid 5 mL
+    *    515   1 08:35  1431  5.91  -                 1426  5.95  acid 5 mL
+    *    520   1 08:40  1433  5.91  -                 1427  5.94  acid 5 mL
+    *    700   1 11:40  1428  5.95  acid 5 mL         1422  5.83  -
+    *    705   1 11:45  1424  5.95  acid 5 mL         1418  5.83  -
+         720   1 12:00  1422  5.87  -                 1416  5.83  -
+    *   1175   1 19:35  1397  5.94  acid 5 mL         1391  5.93  -
+    *   1180   1 19:40  1397  5.94  acid 5 mL         1392  5.93  -
+    *   1220   1 20:20  1393  5.82  -                 1388  5.92  nutrient 10 mL
+    *   1255   1 20:55  1394  5.85  -                 1431  5.94  acid 5 mL
+    *   1260   1 21:00  1395  5.84  -                 1432  5.94  acid 5 mL
+    *   1285   1 21:25  1388  5.84  nutrient 10 mL    1425  5.83  -
+
+      day 1, old: nutrient 110 of 200 mL, acid 95 of 150 mL, EC 1101 to 1499, pH 5.77 to 6.52
+      day 1, new: nutrient 108 of 200 mL, acid 96 of 150 mL, EC 1101 to 1433, pH 5.78 to 6.52
+
+
+    """
+}
+
+test "a day with a hand-back in the minute of a top-up and an outage" {
+  expect run("--takeover 30 --hand-back 480 --every 720 --outage 480-497 --nutrient-limit 300") == 0
+  expect Stdout.out == """
+    * marks pulses that differ. A pulse in brackets is a shadow, and didn't run.
+
+                       old controller               new controller
+      minute day time     EC    pH  pulse              EC    pH  pulse
+    *      0   1 00:00  1102  6.51  nutrient 10 mL    1102  6.51  (nutrient 30 mL)
+    *      5   1 00:05  1103  6.50  nutrient 10 mL    1103  6.50  (nutrient 30 mL)
+    *     10   1 00:10  1106  6.50  nutrient 10 mL    1106  6.50  (nutrient 30 mL)
+    *     15   1 00:15  1127  6.49  nutrient 10 mL    1127  6.49  (nutrient 30 mL)
+    *     20   1 00:20  1158  6.50  nutrient 10 mL    1158  6.50  (nutrient 30 mL)
+    *     25   1 00:25  1197  6.50  nutrient 10 mL    1197  6.50  (nutrient 23 mL)
+    *     30   1 00:30  1236  6.51  nutrient 10 mL    1236  6.51  nutrient 13 mL    takeover
+    *     35   1 00:35  1275  6.51  nutrient 10 mL    1275  6.51  -
+    *     40   1 00:40  1315  6.51  nutrient 10 mL    1317  6.51  -
+    *     45   1 00:45  1354  6.51  nutrient 10 mL    1352  6.51  -
+    *     50   1 00:50  1394  6.52  -                 1377  6.52  acid 15 mL
+    *     55   1 00:55  1432  6.51  -                 1385  6.51  acid 15 mL
+    *     60   1 01:00  1467  6.52  -                 1390  6.49  acid 15 mL
+    *     65   1 01:05  1485  6.51  acid 5 mL         1387  6.41  acid 13 mL
+    *     70   1 01:10  1494  6.51  acid 5 mL         1388  6.30  -
+    *     75   1 01:15  1498  6.51  acid 5 mL         1390  6.16  -
+    *     80   1 01:20  1497  6.47  acid 5 mL         1389  6.03  -
+    *     85   1 01:25  1497  6.45  acid 5 mL         1389  5.97  -
+    *     90   1 01:30  1496  6.40  acid 5 mL         1388  5.94  -
+    *     95   1 01:35  1497  6.35  acid 5 mL         1389  5.94  -
+    *    100   1 01:40  1497  6.31  acid 5 mL         1389  5.95  acid 4 mL
+    *    105   1 01:45  1497  6.25  acid 5 mL         1389  5.94  -
+    *    110   1 01:50  1497  6.20  acid 5 mL         1389  5.93  -
+    *    115   1 01:55  1497  6.15  acid 5 mL         1389  5.92  -
+    *    120   1 02:00  1495  6.10  acid 5 mL         1387  5.90  -
+    *    125   1 02:05  1495  6.05  acid 5 mL         1387  5.90  -
+    *    130   1 02:10  1493  6.00  acid 5 mL         1385  5.90  -
+    *    135   1 02:15  1494  5.95  acid 5 mL         1385  5.90  -
+    *    160   1 02:40  1493  5.79  -                 1385  5.92  nutrient 5 mL
+    *    300   1 05:00  1489  5.80  -                 1401  5.94  acid 4 mL
+    *    450   1 07:30  1477  5.83  -                 1390  5.93  acid 4 mL
+    *    475   1 07:55  1475  5.84  -                 1388  5.89  nutrient 4 mL
+         480   1 08:00 stale stale  -                stale stale  -                 hand-back, top-up 3.36 L, sensors out
+         497   1 08:17  1434  5.89  -                 1366  5.94  -                 sensors back
+    *    500   1 08:20  1435  5.90  -                 1367  5.95  nutrient 10 mL
+    *    505   1 08:25  1434  5.89  -                 1365  5.94  nutrient 10 mL
+    *    510   1 08:30  1430  5.90  -                 1370  5.95  nutrient 10 mL
+    *    530   1 08:50  1432  5.90  -                 1474  5.95  acid 5 mL
+    *    535   1 08:55  1428  5.90  -                 1477  5.95  acid 5 mL
+    *    540   1 09:00  1430  5.91  -                 1482  5.95  acid 5 mL
+    *    700   1 11:40  1428  5.95  acid 5 mL         1480  5.84  -
+    *    705   1 11:45  1424  5.95  acid 5 mL         1475  5.84  -
+         720   1 12:00  1422  5.87  -                 1474  5.84  -
+    *   1285   1 21:25  1388  5.84  nutrient 10 mL    1439  5.84  -
+
+      day 1, old: nutrient 110 of 300 mL, acid 95 of 150 mL, EC 1101 to 1499, pH 5.77 to 6.52
+      day 1, new: nutrient 112 of 300 mL, acid 95 of 150 mL, EC 1101 to 1484, pH 5.80 to 6.52
+
+
+    """
+}
+
+test "a hand-back on the second day, in a small tank" {
+  expect run(
+    "--takeover 12 --hand-back 1700 --days 2 --every 1440 --tank 40 --drink 6.5"
+      + " --nutrient-pulse 4 --acid-pulse 2"
+  ) == 0
+  expect Stdout.out == """
+    * marks pulses that differ. A pulse in brackets is a shadow, and didn't run.
+
+                       old controller               new controller
+      minute day time     EC    pH  pulse              EC    pH  pulse
+    *      0   1 00:00  1102  6.51  nutrient 4 mL     1102  6.51  (nutrient 12 mL)
+    *      5   1 00:05  1103  6.50  nutrient 4 mL     1103  6.50  (nutrient 12 mL)
+    *     10   1 00:10  1106  6.50  nutrient 4 mL     1106  6.50  (nutrient 12 mL)
+          12   1 00:12  1115  6.50  -                 1115  6.50  -                 takeover
+    *     15   1 00:15  1127  6.49  nutrient 4 mL     1127  6.49  nutrient 12 mL
+    *     20   1 00:20  1158  6.50  nutrient 4 mL     1158  6.50  nutrient 5 mL
+    *     25   1 00:25  1197  6.50  nutrient 4 mL     1211  6.50  -
+    *     30   1 00:30  1235  6.51  nutrient 4 mL     1275  6.51  -
+    *     35   1 00:35  1274  6.51  nutrient 4 mL     1336  6.51  -
+    *     40   1 00:40  1314  6.51  nutrient 4 mL     1372  6.51  acid 6 mL
+    *     45   1 00:45  1353  6.51  nutrient 4 mL     1383  6.51  acid 6 mL
+    *     50   1 00:50  1393  6.52  -                 1386  6.49  acid 6 mL
+    *     55   1 00:55  1431  6.51  -                 1385  6.41  acid 5 mL
+    *     65   1 01:05  1484  6.51  acid 2 mL         1384  6.15  -
+    *     70   1 01:10  1493  6.51  acid 2 mL         1385  6.04  -
+    *     75   1 01:15  1496  6.51  acid 2 mL         1386  5.98  -
+    *     80   1 01:20  1496  6.47  acid 2 mL         1385  5.94  -
+    *     85   1 01:25  1495  6.45  acid 2 mL         1384  5.95  acid 1 mL
+    *     90   1 01:30  1494  6.40  acid 2 mL         1383  5.94  -
+    *     95   1 01:35  1495  6.35  acid 2 mL         1384  5.94  -
+    *    100   1 01:40  1495  6.31  acid 2 mL         1384  5.93  -
+    *    105   1 01:45  1495  6.25  acid 2 mL         1384  5.93  nutrient 1 mL
+    *    110   1 01:50  1494  6.20  acid 2 mL         1384  5.92  -
+    *    115   1 01:55  1495  6.15  acid 2 mL         1386  5.92  -
+    *    120   1 02:00  1492  6.10  acid 2 mL         1386  5.92  -
+    *    125   1 02:05  1492  6.05  acid 2 mL         1389  5.92  -
+    *    130   1 02:10  1490  6.00  acid 2 mL         1389  5.92  -
+    *    135   1 02:15  1490  5.95  acid 2 mL         1390  5.92  -
+    *    185   1 03:05  1487  5.77  -                 1387  5.92  nutrient 1 mL
+    *    205   1 03:25  1486  5.78  -                 1394  5.94  acid 1 mL
+    *    255   1 04:15  1479  5.79  -                 1389  5.92  nutrient 1 mL
+    *    275   1 04:35  1478  5.80  -                 1397  5.93  acid 1 mL
+    *    360   1 06:00  1475  5.82  -                 1396  5.93  acid 1 mL
+    *    390   1 06:30  1468  5.81  -                 1390  5.89  nutrient 1 mL
+    *    480   1 08:00  1461  5.85  -                 1394  5.92  nutrient 8 mL     top-up 2.17 L
+    *    500   1 08:20  1406  5.92  -                 1404  5.99  acid 5 mL
+    *    515   1 08:35  1391  5.94  acid 2 mL         1405  5.95  -
+    *    520   1 08:40  1392  5.94  acid 2 mL         1407  5.91  -
+    *    550   1 09:10  1389  5.83  nutrient 4 mL     1403  5.88  -
+    *    685   1 11:25  1416  5.86  -                 1390  5.91  nutrient 2 mL
+    *    780   1 13:00  1411  5.88  -                 1406  5.93  acid 1 mL
+    *    855   1 14:15  1403  5.89  -                 1398  5.92  acid 1 mL
+    *    945   1 15:45  1394  5.92  -                 1388  5.92  nutrient 1 mL
+    *    990   1 16:30  1396  5.92  -                 1401  5.92  acid 1 mL
+    *   1025   1 17:05  1389  5.93  nutrient 4 mL     1394  5.90  -
+    *   1030   1 17:10  1388  5.93  nutrient 4 mL     1393  5.90  -
+    *   1065   1 17:45  1473  5.94  acid 2 mL         1393  5.91  -
+    *   1070   1 17:50  1473  5.94  acid 2 mL         1392  5.91  -
+    *   1105   1 18:25  1470  5.84  -                 1390  5.91  nutrient 1 mL
+    *   1125   1 18:45  1465  5.85  -                 1394  5.93  acid 2 mL
+    *   1175   1 19:35  1461  5.86  -                 1392  5.88  nutrient 1 mL
+    *   1285   1 21:25  1448  5.87  -                 1390  5.89  nutrient 2 mL
+    *   1430   1 23:50  1437  5.91  -                 1402  5.93  acid 1 mL
+
+      day 1, old: nutrient 52 of 200 mL, acid 38 of 150 mL, EC 1101 to 1497, pH 5.76 to 6.52
+      day 1, new: nutrient 48 of 200 mL, acid 38 of 150 mL, EC 1101 to 1416, pH 5.86 to 6.52
+
+        1440   2 00:00  1440  5.90  -                 1404  5.92  -
+    *   1575   2 02:15  1430  5.93  -                 1395  5.93  acid 1 mL
+    *   1595   2 02:35  1422  5.93  -                 1387  5.91  nutrient 1 mL
+    *   1610   2 02:50  1425  5.95  acid 2 mL         1396  5.91  -
+    *   1615   2 02:55  1420  5.94  acid 2 mL         1394  5.90  -
+    *   1670   2 03:50  1414  5.83  -                 1391  5.92  acid 1 mL
+        1700   2 04:20  1415  5.85  -                 1392  5.90  -                 hand-back
+    *   1720   2 04:40  1412  5.83  -                 1389  5.89  nutrient 4 mL
+    *   1725   2 04:45  1413  5.84  -                 1389  5.90  nutrient 4 mL
+    *   1885   2 07:25  1396  5.89  -                 1465  5.94  acid 2 mL
+        1920   2 08:00  1395  5.88  -                 1464  5.88  -                 top-up 6.50 L
+    *   1930   2 08:10  1359  5.93  nutrient 4 mL     1426  5.92  -
+    *   1965   2 08:45  1389  6.12  nutrient 4 mL     1408  6.12  -
+    *   1980   2 09:00  1502  6.12  -                 1501  6.12  acid 2 mL
+    *   2015   2 09:35  1526  5.96  acid 2 mL         1505  5.90  -
+    *   2755   2 21:55  1462  5.94  acid 2 mL         1441  5.93  -
+    *   2760   2 22:00  1464  5.94  acid 2 mL         1443  5.93  -
+    *   2790   2 22:30  1462  5.83  -                 1441  5.94  acid 2 mL
+
+      day 2, old: nutrient 32 of 200 mL, acid 22 of 150 mL, EC 1242 to 1530, pH 5.78 to 6.13
+      day 2, new: nutrient 33 of 200 mL, acid 20 of 150 mL, EC 1286 to 1509, pH 5.77 to 6.13
+
+
+    """
+}
+
+test "a hand-back in the run's last minute" {
+  expect run("--takeover 1438 --hand-back 1439 --every 720") == 0
+  expect Stdout.out == """
+    * marks pulses that differ. A pulse in brackets is a shadow, and didn't run.
+
+                       old controller               new controller
+      minute day time     EC    pH  pulse              EC    pH  pulse
+    *      0   1 00:00  1102  6.51  nutrient 10 mL    1102  6.51  (nutrient 30 mL)
+    *      5   1 00:05  1103  6.50  nutrient 10 mL    1103  6.50  (nutrient 30 mL)
+    *     10   1 00:10  1106  6.50  nutrient 10 mL    1106  6.50  (nutrient 30 mL)
+    *     15   1 00:15  1127  6.49  nutrient 10 mL    1127  6.49  (nutrient 30 mL)
+    *     20   1 00:20  1158  6.50  nutrient 10 mL    1158  6.50  (nutrient 30 mL)
+    *     25   1 00:25  1197  6.50  nutrient 10 mL    1197  6.50  (nutrient 23 mL)
+    *     30   1 00:30  1236  6.51  nutrient 10 mL    1236  6.51  (nutrient 13 mL)
+    *     35   1 00:35  1275  6.51  nutrient 10 mL    1275  6.51  -
+    *     40   1 00:40  1315  6.51  nutrient 10 mL    1315  6.51  -
+    *     45   1 00:45  1354  6.51  nutrient 10 mL    1354  6.51  -
+    *     65   1 01:05  1485  6.51  acid 5 mL         1485  6.51  (acid 15 mL)
+    *     70   1 01:10  1494  6.51  acid 5 mL         1494  6.51  (acid 15 mL)
+    *     75   1 01:15  1498  6.51  acid 5 mL         1498  6.51  (acid 15 mL)
+    *     80   1 01:20  1497  6.47  acid 5 mL         1497  6.47  (acid 15 mL)
+    *     85   1 01:25  1497  6.45  acid 5 mL         1497  6.45  (acid 15 mL)
+    *     90   1 01:30  1496  6.40  acid 5 mL         1496  6.40  (acid 15 mL)
+    *     95   1 01:35  1497  6.35  acid 5 mL         1497  6.35  (acid 15 mL)
+    *    100   1 01:40  1497  6.31  acid 5 mL         1497  6.31  (acid 15 mL)
+    *    105   1 01:45  1497  6.25  acid 5 mL         1497  6.25  (acid 15 mL)
+    *    110   1 01:50  1497  6.20  acid 5 mL         1497  6.20  (acid 15 mL)
+    *    115   1 01:55  1497  6.15  acid 5 mL         1497  6.15  (acid 10 mL)
+    *    125   1 02:05  1495  6.05  acid 5 mL         1495  6.05  -
+    *    130   1 02:10  1493  6.00  acid 5 mL         1493  6.00  -
+    *    135   1 02:15  1494  5.95  acid 5 mL         1494  5.95  -
+         480   1 08:00  1476  5.85  -                 1476  5.85  -                 top-up 3.36 L
+    *    705   1 11:45  1424  5.95  acid 5 mL         1424  5.95  -
+         720   1 12:00  1422  5.87  -                 1422  5.87  -
+    *   1175   1 19:35  1397  5.94  acid 5 mL         1397  5.94  -
+    *   1180   1 19:40  1397  5.94  acid 5 mL         1397  5.94  -
+    *   1285   1 21:25  1388  5.84  nutrient 10 mL    1388  5.84  -
+        1438   1 23:58  1428  5.88  -                 1428  5.88  -                 takeover
+        1439   1 23:59  1430  5.88  -                 1430  5.88  -                 hand-back
+
+      day 1, old: nutrient 110 of 200 mL, acid 95 of 150 mL, EC 1101 to 1499, pH 5.77 to 6.52
+      day 1, new: nutrient 110 of 200 mL, acid 95 of 150 mL, EC 1101 to 1499, pH 5.77 to 6.52
+
+
+    """
+}
