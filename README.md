@@ -31,6 +31,16 @@ This run has a tight limit, a sensor outage, and an extra top-up just before the
 
     tmp/main --days 3 --takeover 2500 --nutrient-limit 80 --outage 1800-2100 --top-up 2495
 
+To rehearse backing out, add `--hand-back MINUTE`, which is later than the takeover and before the
+run ends. From then on the old controller runs that tank's pumps again, with its fixed pulses.
+
+    tmp/main --takeover 0 --hand-back 12
+
+The right-hand columns go on showing that tank and the pulses that ran in it, and its daily line is
+still labelled `new`. The old controller counts the new one's doses toward the day's limits, and waits
+for them before it runs the other pump. But it still doses by the reading alone, so **a hand-back
+while doses are mixing can overshoot.** In this run the EC reaches 1510.
+
 To try your own tank, describe it. These options apply to both copies.
 
 | Option | Meaning | Range | Default |
@@ -59,10 +69,11 @@ for an unsafe pulse. A 45-day crop takes under a second.
   and top-ups have mixed in, and adds a little for error that has accumulated. It goes by the litres
   that are left, and gives nothing if even 1 mL would be too much.
 - **The pumps** (src/pumps.stet) keep the one log of doses, so the takeover has nothing to copy.
+  The old controller also keeps counts of its own, so it's told of each dose that the new one gives.
 
 ## What's proved
-These hold for any readings and any takeover minute, with the tank, pulses, limits, targets, outages
-and top-ups that the options give.
+These hold for any readings and any takeover and hand-back minutes, with the tank, pulses, limits,
+targets, outages and top-ups that the options give.
 
 **The tank** never runs dry, and is at least half full at the start of every minute. In a run's first
 m minutes the plants drink m/1440 of the daily amount, rounded down to a mL, and a top-up fills it.
@@ -72,8 +83,12 @@ m minutes the plants drink m/1440 of the daily amount, rounded down to a mL, and
   and no other is.
 - The two pumps' doses are at least your mixing period apart.
 - No pump runs in a minute whose reading is stale.
-- Only the old controller's pulses run before the takeover, and only the new one's from then on.
-- Each sample is smoothed once, and both controllers are given that same reading.
+- Only the new controller's pulses run from the takeover until any hand-back. Only the old one's run
+  before the takeover, and from the hand-back on.
+- The old controller is told once of each pulse that the new one runs, and of no shadow.
+- The tank that keeps the old controller is given no takeover and no hand-back.
+- Each sample is smoothed once, and both controllers are given that same reading. Neither a takeover
+  nor a hand-back starts the smoothing again.
 
 Nothing is proved about the C code. While the old controller is in charge, the first three rules are
 **checked on every pulse**, and the run stops before one that would break them.
@@ -91,7 +106,7 @@ Nothing is proved about the C code. While the old controller is in charge, the f
 - In any other minute, even the first after an outage, it accumulates only that minute's estimated
   shortfall, and only if that's within 40 µS/cm or 0.10 pH. Such a surplus pays error off, down to 0.
 
-**What it gives,** by that estimate, whether or not a top-up is mixing
+**What it gives while it's in charge,** by that estimate, whether or not a top-up is mixing
 - A pulse never goes more than 12 µS/cm or 0.03 pH past the target, however low the tank is, and is
   at most three times the old controller's.
 - If a level is short by 20 µS/cm or 0.05 pH at a check, counting accumulated error, and its pump
@@ -101,14 +116,22 @@ Nothing is proved about the C code. While the old controller is in charge, the f
 
 ## What's only tested
 - **How well the estimate matches the tank.** The proofs stop at the estimate. In generated runs
-  of the default tank and targets, from weak and just filled, with outages and more top-ups,
-  the readings never go more than 35 µS/cm or 0.09 pH past the target, and end close to it.
+  of the default tank and targets, from weak and just filled, with outages, more top-ups and no
+  hand-back, the readings never go more than 35 µS/cm or 0.09 pH past the target, and end close to it.
   Samples that are missed between checks deepen the dip after a 10 L top-up by at most 30 µS/cm.
   On generated tanks, only the first pulse after the takeover is judged by the tank.
 - That a small shortfall which lasts accumulates enough error for a pulse in the end.
-- The C controller and its smoothing, each against a plain version.
+- The C controller and its smoothing, each against a plain version. That includes its counting the
+  new controller's doses, so that a hand-back doesn't stop the run.
+- That a hand-back changes nothing before its minute, and nothing in the other tank.
 - The model's EC and pH, reading the options, and the printout.
 
 **Other tanks can overshoot by more,** since the estimate fits less well when the mixing period is
 near 10 minutes. In 3,000 random runs by hand, the readings went up to 59 µS/cm or 0.12 pH past the
 target from the default start, and up to 147 µS/cm or 0.18 pH from plain water.
+
+**The acid may wait for days when the nutrient can't keep up.** The nutrient goes first in both
+controllers, so while it's short and under its limit, no acid runs. The pH passes 8 in this run:
+
+    tmp/main --takeover 0 --days 10 --tank 2000 --drink 1000 --nutrient-strength 50 \
+      --nutrient-limit 100000
