@@ -94,25 +94,33 @@ Nothing is proved about the C code. While the old controller is in charge, the f
 **checked on every pulse**, and the run stops before one that would break them.
 
 **What the new controller remembers**
-- Every minute, in the shadow too, it's given the log of real doses, the smoothed reading, the water
-  that was added and the level with that water in it. The takeover resets nothing that it remembers.
+- Every minute, in the shadow too, it's given the log of real doses, the smoothed reading, any top-up
+  as the tank reports it, and the level after that top-up. That the tank reports the right amount of
+  water is only tested.
+- The takeover resets nothing that it remembers.
 - Its estimate of what's still mixing counts each dose in the log by its age, until 4 minutes after
   the mixing period, whoever gave it. It counts each top-up in the same way, however many overlap,
-  unless it came in a stale minute. A later stale minute doesn't lose it, and only has it show 4
-  minutes sooner.
+  unless it came in a stale minute. If the sensors go out after a top-up, it's still counted, and is
+  expected to show 4 minutes sooner.
 - In that estimate, 1 mL moves a reading by its strength divided by the litres that are left. Fresh
   water is a share of the full tank.
 - In a stale minute it accumulates no error and takes on no top-up.
 - In any other minute, even the first after an outage, it accumulates only that minute's estimated
-  shortfall, and only if that's within 40 µS/cm or 0.10 pH. Such a surplus pays error off, down to 0.
+  shortfall, and only if that's within 40 µS/cm or 0.10 pH. A surplus within those bounds is taken
+  off the accumulated error, down to 0.
 
-**What it gives while it's in charge,** by that estimate, whether or not a top-up is mixing
+**What it gives while it's in charge,** judged by its estimate and not by the tank
 - A pulse never goes more than 12 µS/cm or 0.03 pH past the target, however low the tank is, and is
   at most three times the old controller's.
-- If a level is short by 20 µS/cm or 0.05 pH at a check, counting accumulated error, and its pump
-  may run, it gets the whole mL that are missing, or as many as one pulse and the day's limit allow.
-  The acid waits if the nutrient runs. There are no other pulses.
-- With no top-up mixing, a level whose reading has reached its target gets nothing.
+- It checks every five minutes. A pulse is due if the EC is at least 20 µS/cm too low, or the pH at
+  least 0.05 too high, counting accumulated error. It gives no pulse that isn't due.
+- A pulse that's due runs unless the other pump's last dose is still mixing. It's the whole mL that
+  are missing, or as many as one pulse and the day's limit allow. If both pumps could run, the
+  nutrient does.
+- With no top-up mixing, a pump gives nothing if its reading has reached the target.
+
+**It isn't proved that a waiting pump ever gets its turn.** One that keeps running can shut the other
+out for days, whether it's the nutrient or the acid. REVIEWS.md has a run of each.
 
 ## What's only tested
 - **How well the estimate matches the tank.** The proofs stop at the estimate. In generated runs
@@ -128,7 +136,8 @@ Nothing is proved about the C code. While the old controller is in charge, the f
 
 **Other tanks can overshoot by more,** since the estimate fits less well when the mixing period is
 near 10 minutes. In 3,000 random runs by hand, the readings went up to 59 µS/cm or 0.12 pH past the
-target from the default start, and up to 147 µS/cm or 0.18 pH from plain water.
+target from the default start, and up to 147 µS/cm or 0.18 pH from plain water. Those aren't
+limits: REVIEWS.md has runs that go 250 µS/cm and 0.20 pH past it.
 
 **The acid may wait for days when the nutrient can't keep up.** The nutrient goes first in both
 controllers, so while it's short and under its limit, no acid runs. The pH passes 8 in this run:
