@@ -92,6 +92,31 @@ test "the plants may drink nothing, or half the tank" {
     == top_ups
 }
 
+// Returns the new controller's line for each day.
+fn new_days() -> List<Text> {
+  Stdout.out.utf8_lossy().lines().filter(line => line.contains(", new: ")).map(line => copy line)
+}
+
+// Returns the two ends of the range that follows this label in a day's line.
+fn range_of(label: Str, day: Str) -> (F64, F64)? {
+  (low, rest) = (try day.cut_text("{label} ").1).cut_text(" to ")
+  (try low.to_float(), try (try rest).cut(',').0.to_float())
+}
+
+test "a nutrient that's often due doesn't shut the acid out" {
+  hourly = List.filled_by(239, hour => "--top-up {60 * (hour + 1)}").join(" ")
+
+  // Half a tank of fresh water takes the pH to 6.65 by itself.
+  (tank, highest) =
+    each(("--drink 30 {hourly}", 6.10), ("--drink 50 --target-ec 2400 --nutrient-limit 1000", 6.80))
+  expect run("--takeover 1440 --days 10 --mixing 60 {tank}") == 0
+  expect new_days().size == 10
+  for day in new_days()[1..] {
+    expect not day.contains("acid 0 of")
+    expect range_of("pH", day) is some((_, high)) and high <= highest
+  }
+}
+
 test "output that's lost is an error" {
   Stdout.lost = true
   expect run("--takeover 0") == 1
