@@ -117,6 +117,27 @@ test "a nutrient that's often due doesn't shut the acid out" {
   }
 }
 
+test "an acid that's always due doesn't shut the nutrient out" {
+  expect run(
+    "--takeover 0 --days 7 --start-ec 1400 --tank 2000 --drink 200 --acid-strength 0.2"
+      + " --acid-limit 5000 --nutrient-limit 5000"
+  ) == 0
+  expect new_days().size == 7
+
+  // A day's top-up takes 120 from the EC, and may come in the acid's turn.
+  for day in new_days() {
+    expect not day.contains("nutrient 0 of")
+    expect range_of("EC", day) is some((low, _)) and low >= 1250.0
+  }
+}
+
+test "the acid doesn't run again while the nutrient is waiting in its turn" {
+  // The acid runs at 07:45, and the top-up at 08:00 makes both pumps due.
+  expect run("--takeover 0 --drink 30 --start-ec 1470 --start-ph 5.90 --outage 0-465") == 0
+  expect Stdout.out.contains("1395  5.97  -                 top-up 10.00 L\n")
+  expect Stdout.out.contains("08:05  1393  5.92  -                 1393  5.95  nutrient 30 mL\n")
+}
+
 test "output that's lost is an error" {
   Stdout.lost = true
   expect run("--takeover 0") == 1
