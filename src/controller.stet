@@ -205,6 +205,33 @@ pub fn Controller.decide(
     else @pulse_for(:acid, ph_shortfall + @ph_error / trim_minutes, pumps, level_ml)
 }
 
+// What a pump would give at a check, were the other's doses all mixed. It's due if that's at least
+// 1 mL. A clear shortfall, counting accumulated error, is made up as far as whole mL, one pulse and
+// the day's limit can.
+pub spec fn Controller.due_ml(
+  self,
+  pump: Pump,
+  pumps: Pumps,
+  seen: Reading,
+  level_ml: LevelMl,
+) -> Int {
+  short = @steps_short(pump, pumps, seen, level_ml)
+  match pump {
+    :nutrient => {
+      demand = short + @ec_error / 240
+      most = min(3 * @fixed_pulses.nutrient, pumps.limits.nutrient - pumps.used_today.nutrient)
+      missing_ml = demand * level_ml / (@profile.nutrient_strength * 1000)
+      if demand >= 20 { min(missing_ml, most) } else { 0 }
+    }
+    :acid => {
+      demand = short + @ph_error / 240
+      most = min(3 * @fixed_pulses.acid, pumps.limits.acid - pumps.used_today.acid)
+      missing_ml = demand * level_ml / (@profile.acid_strength.units * 1000)
+      if demand >= 5 { min(missing_ml, most) } else { 0 }
+    }
+  }
+}
+
 // The estimate that the claims judge a pulse by. It has its own numbers and shares no code with
 // `shortfall`, so that one slip can't change both.
 spec fn Controller.steps_short(
