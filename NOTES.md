@@ -18,6 +18,8 @@ None.
    the target, by its estimate, even if that means giving nothing.
 8. No tank that's accepted ever runs dry.
 9. A hand-back changes nothing before its minute, and nothing in the tank that kept the old controller.
+10. While the new controller is in charge and the readings are fresh, a pump that stays due runs
+    within four hours. Taking turns never breaks rule 1 or 2.
 
 ## Other rules
 - A day runs from midnight to midnight, and a run starts at midnight. So a pump may give one day's
@@ -32,8 +34,13 @@ None.
   one's first pulse can come at 35. After a hand-back at minute 12, the old one's can come at 15.
 - After a hand-back, the old controller counts the new one's doses toward the day's limits, and waits
   for them before it runs the other pump. It doesn't allow for what they'll add to the reading.
-- If both pumps are needed and may run, the nutrient goes first. A pulse that rounds down to 0 mL
-  isn't given, and the acid doesn't wait for it. The acid gets no turn when the nutrient can't keep up.
+- For the new controller, a pump is due at a check if it would give at least 1 mL, were the other's
+  doses all mixed. So one isn't due if it's at its daily limit, or its pulse rounds down to 0 mL.
+- If both are due, only the one whose turn it is may run, even if it must wait for the other's dose to
+  mix. Turns last 120 minutes, the nutrient's first, from the check at which the acid became due.
+- Only a fresh check at which the acid isn't due ends that count. It goes on through pulses, outages,
+  midnight and the takeover, and shadows follow it too.
+- The old controller takes no turns. If both pumps are needed and may run, its nutrient goes first.
 - The new controller's pulses are at most three times the old one's, and it cuts one to what's left
   of the day's limit. The old one skips a pulse that doesn't fit whole.
 - The new controller reckons that 1 mL moves a reading by its strength divided by the litres in the

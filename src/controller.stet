@@ -4,6 +4,7 @@ import ./measures {
   FixedPulses, LevelMl, Minute, Pulse, PulseMl, Pump, Reading, TankProfile, WaterMl, fresh_water,
 }
 import ./pumps { Pumps }
+import ./turns { Turns }
 import ./unseen { TopUp }
 
 // It decides in the same minutes as the old controller, so that their pulses can be compared.
@@ -55,6 +56,7 @@ pub type Controller {
   last_stale: Minute? = none,
   ec_error: Int = 0,
   ph_error: Int = 0,
+  pub readonly turns: Turns = Turns.new(),
 }
   claim 0 <= @ec_error <= 12 * trim_minutes and 0 <= @ph_error <= 3 * trim_minutes
 
@@ -65,7 +67,7 @@ pub fn Controller.new(
 ) -> Controller {
   claim result.profile == profile and result.fixed_pulses == fixed_pulses
   claim result.target == target and result.top_ups.is_empty() and result.last_stale is none
-  claim result.ec_error == 0 and result.ph_error == 0
+  claim result.ec_error == 0 and result.ph_error == 0 and result.turns.acid_due_since is none
 
   Controller { profile, fixed_pulses, target }
 }
@@ -135,24 +137,31 @@ pub fn Controller.decide(
     }
   }
 
-  // **No neglect.** A clear shortfall, counting accumulated error, is made up at the next check, as
-  // far as whole mL, one pulse and its pump's allowance can. The acid only gives way to a pulse of
-  // nutrient.
+  // **The count of turns** starts when the acid becomes due, and only ends at a fresh check at
+  // which it isn't.
   claim if reading is some(seen) and pumps.now % 5 == 0 {
-    short = @steps_short(:nutrient, pumps, seen, level_ml) + @ec_error / 240
-    missing_ml = short * level_ml / (@profile.nutrient_strength * 1000)
-    due = min(missing_ml, min(3 * @fixed_pulses.nutrient, pumps.allowance(:nutrient)))
-    if short >= 20 and due > 0 {
-      result is some(pulse) and pulse.pump == :nutrient and pulse.ml >= due
+    if @due_ml(:acid, pumps, seen, level_ml) > 0 {
+      @turns.acid_due_since == ((old @turns.acid_due_since) else pumps.now)
+    } else {
+      @turns.acid_due_since is none
     }
+  } else {
+    @turns == old @turns
   }
 
+  // **No neglect.** A pump that's due gives all that's due, unless the other's dose is still
+  // mixing. If both are due, only the one whose turn it is gives anything.
   claim if reading is some(seen) and pumps.now % 5 == 0 {
-    short = @steps_short(:acid, pumps, seen, level_ml) + @ph_error / 240
-    missing_ml = short * level_ml / (@profile.acid_strength.units * 1000)
-    due = min(missing_ml, min(3 * @fixed_pulses.acid, pumps.allowance(:acid)))
-    if short >= 5 and due > 0 {
-      result is some(pulse) and (pulse.pump == :nutrient or pulse.ml >= due)
+    nutrient_ml = @due_ml(:nutrient, pumps, seen, level_ml)
+    acid_ml = @due_ml(:acid, pumps, seen, level_ml)
+    is_acid_turn =
+      @turns.acid_due_since is some(since) and (pumps.now - since).floor_mod(240) >= 120
+    pump: Pump = if nutrient_ml > 0 and not is_acid_turn { :nutrient } else { :acid }
+    ml = if pump == :nutrient { nutrient_ml } else { acid_ml }
+    if ml > 0 and not pumps.is_waiting(pump) {
+      result is some(pulse) and pulse.pump == pump and pulse.ml == ml
+    } else {
+      result is none
     }
   }
 
@@ -201,8 +210,15 @@ pub fn Controller.decide(
 
   proof mul_monotonic(ec_shortfall + @ec_error / trim_minutes, ec_shortfall + 12, level_ml)
   proof mul_monotonic(ph_shortfall + @ph_error / trim_minutes, ph_shortfall + 3, level_ml)
-  @pulse_for(:nutrient, ec_shortfall + @ec_error / trim_minutes, pumps, level_ml)
-    else @pulse_for(:acid, ph_shortfall + @ph_error / trim_minutes, pumps, level_ml)
+  nutrient = @due_pulse(:nutrient, ec_shortfall + @ec_error / trim_minutes, pumps, level_ml)
+  acid = @due_pulse(:acid, ph_shortfall + @ph_error / trim_minutes, pumps, level_ml)
+  pump = try @turns.choose(pumps.now, nutrient is not none, acid is not none)
+  if pumps.is_waiting(pump) { return none }
+
+  match pump {
+    :nutrient => nutrient
+    :acid => acid
+  }
 }
 
 // What a pump would give at a check, were the other's doses all mixed. It's due if that's at least
@@ -276,14 +292,14 @@ fn Controller.shortfall(
     - unseen.dose_steps(@profile, level_ml, pumps, pump)
 }
 
-// Returns a pulse that moves the reading by up to `demand` steps, if one is needed and allowed.
-// There's none if even 1 mL would move it further.
-fn Controller.pulse_for(self, pump: Pump, demand: Int, pumps: Pumps, level_ml: LevelMl) -> Pulse? {
+// Returns a pulse that moves the reading by up to `demand` steps, if one is needed and the day's
+// limit allows it. There's none if even 1 mL would move it further.
+fn Controller.due_pulse(self, pump: Pump, demand: Int, pumps: Pumps, level_ml: LevelMl) -> Pulse? {
   claim if result is some(pulse) { pulse.ml * @profile.strength(pump) <= demand * level_ml }
 
   if demand < tuning(pump).margin { return none }
 
-  most = min(largest_pulse(pump, @fixed_pulses), pumps.allowance(pump))
+  most = min(largest_pulse(pump, @fixed_pulses), pumps.left_today(pump))
   ml = min(demand * level_ml / @profile.strength(pump), most)
   if ml == 0 { none } else { Pulse { pump, ml } }
 }

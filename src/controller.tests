@@ -230,3 +230,67 @@ test "stale minutes add nothing to the accumulated error, however many there are
   expect first_pulse([(slightly_weak, 100), (none, stale), (slightly_weak, 1000)])
     == (240 + stale, nutrient(5))
 }
+
+// Shows one controller each reading for that many minutes, and runs its pulses. Returns the minutes
+// in which a pump ran that wasn't the last to run.
+fn turns_taken(spells: [(Reading?, Int)], from: Minute = 0, limits: Amounts = ample) -> Text {
+  var controller = new_controller(), pumps = Pumps.new(limits, usual_tank.mixing_minutes)
+  while pumps.now < from { pumps.pass_minute() }
+  for (reading, minutes) in spells {
+    for _ in 0..minutes {
+      if controller.decide(pumps, reading, 0, full_ml) is some(pulse) { pumps.run(pulse) }
+      pumps.pass_minute()
+    }
+  }
+
+  pumps.doses
+    .chunks_by(dose => dose.pulse.pump)
+    .map(doses => "{doses[0].pulse.pump} {doses[0].minute}")
+    .join(", ")
+}
+
+const ample = Amounts { nutrient: 100_000, acid: 100_000 }
+const needs_both = Reading { ec: 0, ph: 14 }
+const needs_nutrient = Reading { ec: 0, ph: 5.90 }
+const needs_acid = Reading { ec: 1400, ph: 14 }
+
+test "pumps that are both due take turns of two hours, even past midnight" {
+  expect turns_taken([(needs_both, 480)]) == "nutrient 0, acid 135, nutrient 255, acid 375"
+  expect turns_taken([(needs_both, 300)], from: 1401) == "nutrient 1405, acid 1540, nutrient 1660"
+}
+
+test "turns are counted from when the acid became due, and not the nutrient" {
+  expect turns_taken([(needs_nutrient, 50), (needs_both, 200)]) == "nutrient 0, acid 185"
+  expect turns_taken([(needs_acid, 50), (needs_both, 200)]) == "acid 0, nutrient 65, acid 135"
+  expect turns_taken([(needs_acid, 130), (needs_both, 200)]) == "acid 0, nutrient 255"
+}
+
+test "a turn is lost if the other's dose doesn't mix before it ends" {
+  expect turns_taken([(needs_acid, 100), (needs_both, 100)]) == "acid 0, nutrient 115, acid 135"
+  expect turns_taken([(needs_acid, 105), (needs_both, 200)]) == "acid 0, nutrient 255"
+}
+
+test "a pump that's due alone runs in the other's turn" {
+  expect turns_taken([(needs_both, 30), (needs_acid, 30)]) == "nutrient 0, acid 45"
+  expect turns_taken([(needs_both, 150), (needs_nutrient, 30)])
+    == "nutrient 0, acid 135, nutrient 165"
+}
+
+test "only a fresh check at which the acid isn't due ends the count" {
+  (before, reading, minutes, first_acid) = each(
+    (50, some(needs_nutrient), 1, 190),
+    (51, some(needs_nutrient), 4, 135),
+    (50, none, 30, 135),
+  )
+  expect turns_taken([(needs_both, before), (reading, minutes), (needs_both, 150)])
+    == "nutrient 0, acid {first_acid}"
+}
+
+test "a pump that's at its daily limit isn't due, so the other needn't wait for its turn to end" {
+  expect turns_taken([(needs_both, 480)], limits: Amounts { ..ample, nutrient: 60 })
+    == "nutrient 0, acid 25"
+
+  // The acid is due again at midnight, so a new count starts then.
+  expect turns_taken([(needs_both, 400)], from: 1190, limits: Amounts { ..ample, acid: 15 })
+    == "nutrient 1190, acid 1325, nutrient 1345, acid 1575"
+}

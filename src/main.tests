@@ -389,53 +389,50 @@ test "a day in a thirsty tank, with outages" {
     *    325   1 05:25  1023  6.56  nutrient 10 mL    1174  6.56  -
     *    330   1 05:30  1120  6.56  nutrient 10 mL    1280  6.56  -
     *    335   1 05:35  1230  6.57  nutrient 10 mL    1351  6.57  acid 15 mL
-    *    340   1 05:40  1340  6.57  nutrient 10 mL    1375  6.57  acid 8 mL
-    *    370   1 06:10  1837  6.57  acid 5 mL         1377  5.96  nutrient 2 mL
-    *    375   1 06:15  1847  6.57  acid 5 mL         1373  5.93  -
-    *    380   1 06:20  1851  6.55  acid 5 mL         1377  5.92  -
-    *    385   1 06:25  1849  6.51  acid 5 mL         1379  5.92  -
-    *    390   1 06:30  1845  6.44  acid 5 mL         1380  5.91  -
-    *    395   1 06:35  1845  6.35  acid 5 mL         1385  5.92  -
-    *    400   1 06:40  1843  6.23  acid 5 mL         1387  5.92  -
-    *    405   1 06:45  1840  6.10  acid 5 mL         1387  5.94  -
-    *    410   1 06:50  1838  5.95  acid 5 mL         1386  5.94  -
-    *    415   1 06:55  1836  5.80  -                 1384  5.93  nutrient 1 mL
-    *    460   1 07:40  1817  5.28  -                 1381  5.93  nutrient 2 mL
-    *    480   1 08:00  1813  5.30  -                 1391  5.95  nutrient 20 mL    top-up 6.67 L
+    *    340   1 05:40  1340  6.57  nutrient 10 mL    1375  6.57  -
+    *    365   1 06:05  1806  6.56  -                 1381  6.19  nutrient 1 mL
+    *    370   1 06:10  1837  6.57  acid 5 mL         1377  6.16  -
+    *    375   1 06:15  1847  6.57  acid 5 mL         1374  6.15  -
+    *    380   1 06:20  1851  6.55  acid 5 mL         1378  6.15  -
+    *    385   1 06:25  1849  6.51  acid 5 mL         1377  6.14  -
+    *    390   1 06:30  1845  6.44  acid 5 mL         1376  6.14  nutrient 1 mL
+    *    395   1 06:35  1845  6.35  acid 5 mL         1379  6.15  -
+    *    400   1 06:40  1843  6.23  acid 5 mL         1379  6.15  -
+    *    405   1 06:45  1840  6.10  acid 5 mL         1379  6.16  -
+    *    410   1 06:50  1838  5.95  acid 5 mL         1380  6.16  -
+    *    420   1 07:00  1835  5.65  -                 1383  6.16  acid 8 mL
+    *    450   1 07:30  1823  5.28  -                 1375  5.96  nutrient 2 mL
+    *    480   1 08:00  1813  5.30  -                 1389  5.94  nutrient 21 mL    top-up 6.67 L
          483   1 08:03 stale stale  -                stale stale  -                 sensors out
-         484   1 08:04  1811  5.31  -                 1395  5.96  -                 sensors back
-    *    510   1 08:30  1581  5.58  -                 1393  6.15  acid 10 mL
-    *    560   1 09:20  1544  5.63  -                 1384  5.93  nutrient 1 mL
-    *    590   1 09:50  1532  5.64  -                 1383  5.94  nutrient 2 mL
-    *    620   1 10:20  1524  5.65  -                 1396  5.95  acid 2 mL
-    *    655   1 10:55  1511  5.64  -                 1386  5.89  nutrient 1 mL
-    *    710   1 11:50  1500  5.66  -                 1386  5.90  nutrient 2 mL
-         720   1 12:00  1497  5.66  -                 1386  5.91  -
-    *    785   1 13:05  1475  5.67  -                 1385  5.92  nutrient 2 mL
-    *    815   1 13:35  1472  5.68  -                 1402  5.93  acid 1 mL
-    *    860   1 14:20  1453  5.69  -                 1387  5.91  nutrient 1 mL
-    *    910   1 15:10  1442  5.69  -                 1388  5.91  nutrient 1 mL
-    *    940   1 15:40  1434  5.70  -                 1391  5.92  acid 1 mL
-    *    970   1 16:10  1429  5.70  -                 1387  5.90  nutrient 1 mL
-    *    985   1 16:25  1416  5.70  -                 1378  5.89  nutrient 1 mL
-    *   1020   1 17:00  1409  5.72  -                 1391  5.91  nutrient 1 mL
-    *   1060   1 17:40  1398  5.73  -                 1393  5.92  acid 1 mL
-    *   1090   1 18:10  1390  5.73  -                 1385  5.89  nutrient 2 mL
-    *   1095   1 18:15  1389  5.74  nutrient 10 mL    1384  5.89  -
-    *   1100   1 18:20  1387  5.73  nutrient 10 mL    1385  5.89  -
-    *   1145   1 19:05  1625  5.74  -                 1391  5.89  nutrient 1 mL
-    *   1185   1 19:45  1611  5.75  -                 1392  5.91  nutrient 1 mL
-    *   1220   1 20:20  1595  5.75  -                 1391  5.91  nutrient 1 mL
-    *   1250   1 20:50  1587  5.77  -                 1396  5.92  acid 1 mL
-    *   1280   1 21:20  1577  5.78  -                 1389  5.91  nutrient 1 mL
-    *   1315   1 21:55  1560  5.78  -                 1388  5.90  nutrient 1 mL
-    *   1350   1 22:30  1549  5.79  -                 1392  5.91  nutrient 1 mL
-    *   1385   1 23:05  1535  5.79  -                 1394  5.92  acid 1 mL
-    *   1415   1 23:35  1525  5.80  -                 1386  5.89  nutrient 1 mL
-    *   1430   1 23:50  1516  5.81  -                 1381  5.90  nutrient 1 mL
+         484   1 08:04  1811  5.31  -                 1390  5.95  -                 sensors back
+    *    510   1 08:30  1581  5.58  -                 1392  6.14  acid 9 mL
+    *    545   1 09:05  1546  5.63  -                 1387  5.95  acid 2 mL
+    *    575   1 09:35  1537  5.63  -                 1379  5.91  nutrient 2 mL
+    *    620   1 10:20  1524  5.65  -                 1389  5.91  nutrient 1 mL
+    *    655   1 10:55  1511  5.64  -                 1387  5.90  nutrient 2 mL
+         720   1 12:00  1497  5.66  -                 1395  5.93  -
+    *    735   1 12:15  1489  5.66  -                 1387  5.93  nutrient 2 mL
+    *    765   1 12:45  1481  5.66  -                 1400  5.93  acid 1 mL
+    *    820   1 13:40  1467  5.69  -                 1389  5.93  acid 1 mL
+    *    850   1 14:10  1456  5.69  -                 1379  5.90  nutrient 2 mL
+    *    910   1 15:10  1442  5.69  -                 1389  5.90  nutrient 1 mL
+    *    945   1 15:45  1428  5.72  -                 1386  5.93  nutrient 2 mL
+    *    995   1 16:35  1416  5.72  -                 1399  5.93  acid 1 mL
+    *   1025   1 17:05  1407  5.72  -                 1390  5.90  nutrient 1 mL
+    *   1070   1 17:50  1395  5.73  -                 1390  5.91  nutrient 1 mL
+    *   1095   1 18:15  1389  5.74  nutrient 10 mL    1393  5.91  -
+    *   1100   1 18:20  1387  5.73  nutrient 10 mL    1394  5.91  -
+    *   1110   1 18:30  1431  5.74  -                 1388  5.92  nutrient 1 mL
+    *   1140   1 19:00  1626  5.74  -                 1391  5.92  acid 1 mL
+    *   1170   1 19:30  1617  5.75  -                 1385  5.90  nutrient 2 mL
+    *   1230   1 20:30  1595  5.76  -                 1391  5.91  nutrient 1 mL
+    *   1260   1 21:00  1584  5.77  -                 1394  5.92  acid 1 mL
+    *   1290   1 21:30  1570  5.77  -                 1383  5.89  nutrient 2 mL
+    *   1360   1 22:40  1547  5.79  -                 1391  5.90  nutrient 1 mL
+    *   1400   1 23:20  1528  5.79  -                 1389  5.91  nutrient 1 mL
 
       day 1, old: nutrient 110 of 200 mL, acid 45 of 150 mL, EC 852 to 1852, pH 5.27 to 6.58
-      day 1, new: nutrient 96 of 200 mL, acid 40 of 150 mL, EC 852 to 1403, pH 5.88 to 6.58
+      day 1, new: nutrient 95 of 200 mL, acid 39 of 150 mL, EC 852 to 1407, pH 5.88 to 6.58
 
 
     """

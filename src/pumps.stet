@@ -55,11 +55,18 @@ pub fn Pumps.allowance(self, pump: Pump) -> Size {
       @limits.of_pump(pump) - given_on(@doses, day_of(@now), pump)
     }
 
-  if @is_waiting(pump) { 0 } else { @limits.of_pump(pump) - @used_today.of_pump(pump) }
+  if @is_waiting(pump) { 0 } else { @left_today(pump) }
+}
+
+// Returns how many mL are left of this pump's daily limit.
+pub fn Pumps.left_today(self, pump: Pump) -> Size {
+  claim result == @limits.of_pump(pump) - given_on(@doses, day_of(@now), pump)
+
+  @limits.of_pump(pump) - @used_today.of_pump(pump)
 }
 
 // Returns true while a dose from the other pump is still mixing.
-fn Pumps.is_waiting(self, pump: Pump) -> Bool {
+pub fn Pumps.is_waiting(self, pump: Pump) -> Bool {
   claim result == any dose in @doses {
     dose.pulse.pump != pump and @now - dose.minute < @mixing_minutes
   }

@@ -139,6 +139,20 @@ test "water that was added in the shadow is made up for at the takeover" {
   expect steps.last()?.ran is some(pulse) and pulse.pump == :nutrient and 20 <= pulse.ml <= 22
 }
 
+test "shadows take turns too, and the count goes on through an outage and the takeover" {
+  // Both pumps stay due in a tank this large, and the old controller only gives nutrient.
+  profile = TankProfile { ..usual_tank, litres: 2000, nutrient_strength: 50 }
+  limits = Amounts { nutrient: 5000, acid: 5000 }
+  var rig = Rig.new(Setup { ..weak_tank, profile, limits }, 170)
+  shadows = rig.run_for(60) + rig.run_for(30, Events { is_stale: true }) + rig.run_for(80)
+  expect shadows[115].wanted?.pump == :nutrient
+  expect shadows[120..].all(step => step.wanted is none)
+
+  _ = rig.run_for(100)
+  expect rig.pumps.doses.chunks_by(dose => dose.pulse.pump).map(doses => doses[0].minute)
+    == [0, 185, 255]
+}
+
 test "after a hand-back, the old controller gives its fixed pulses from its next check" {
   var rig = Rig.new(weak_tank, 0, hand_back: each(11, 12, 15))
   _ = rig.run_for(21)
@@ -374,8 +388,8 @@ test "after an outage of any length, a full tank comes back to the target and no
 
 test "a low tank doesn't overshoot after an outage, and ends as it would with no history at all" {
   // An hour before its top-up the tank is a tenth empty, so doses that were sized for a full one
-  // would take it to 1422.
-  timetable = Schedule { outages: [Outage { from: 12, to: 3300 }] }
+  // would take it near 1420. Turns are counted from minute 180, so the nutrient's begins at 3300.
+  timetable = Schedule { outages: [Outage { from: 0, to: 180 }, Outage { from: 192, to: 3300 }] }
   var rig = Rig.new(weak_tank, 0)
   for minute in 0..3300 { _ = rig.step(timetable.events(minute)) }
   if each(false, true) {
@@ -383,4 +397,14 @@ test "a low tank doesn't overshoot after an outage, and ends as it would with no
   }
 
   expect highest_ec(rig.run_for(60)) == 1391
+}
+
+test "the count of turns outlasts an outage of days" {
+  // It starts at minute 0, so minutes 3240 to 3359 are the acid's.
+  timetable = Schedule { outages: [Outage { from: 12, to: 3300 }] }
+  var rig = Rig.new(weak_tank, 0)
+  for minute in 0..3300 { _ = rig.step(timetable.events(minute)) }
+  step = rig.step(Events {})
+  expect step.reading is some(seen) and seen.ec < 1200
+  expect step.ran == Pulse { pump: :acid, ml: 15 }
 }
