@@ -73,6 +73,33 @@ test "a top-up doesn't wash out a dose that's still mixing" {
   expect (after(dosed, 20).ec - after(plain, 20).ec).round() == 57.0
 }
 
+const thirsty_tank = TankProfile { ..usual_tank, daily_drink: 50 }
+
+test "half a tank of fresh water takes the levels halfway to its own" {
+  var tank = after(full_tank(thirsty_tank), 1440)
+  tank.ec = 1660.0
+  tank.ph = 6.0
+  expect tank.top_up() == 50_000
+
+  // They mix to 930, and the plants take 7 meanwhile.
+  mixed = after(tank, 20)
+  expect mixed.ec.round() == 923.0 and mixed.ph.to_fixed(2) == "6.71"
+}
+
+test "a dose adds as much before a top-up as with it, or after it" {
+  // 30 mL adds 120 to 100 L. The plants drink some of an early one, and lower the level afterward.
+  (minute, rise) = each((1410, 116.0), (1430, 119.0), (1440, 120.0), (1450, 120.0), (1470, 122.0))
+  var plain = full_tank(thirsty_tank), dosed = full_tank(thirsty_tank)
+  for now in 0..1490 {
+    if now == minute { dosed.pour(Pulse { pump: :nutrient, ml: 30 }) }
+    if now == 1440 { expect plain.top_up() == dosed.top_up() }
+    plain.pass_minute(now)
+    dosed.pass_minute(now)
+  }
+
+  expect (dosed.ec - plain.ec).round() == rise
+}
+
 test "a sample is close to the truth, even at the ends of the probes' ranges" (
   start: Reading,
   minute: Minute,
