@@ -1,4 +1,5 @@
 import ./fixtures { usual_tank }
+import ./measures { DrinkLitres }
 
 fn full_tank(profile: TankProfile = usual_tank) -> Tank {
   Tank.new(profile, Reading { ec: 1400, ph: 5.90 })
@@ -98,6 +99,87 @@ test "a dose adds as much before a top-up as with it, or after it" {
   }
 
   expect (dosed.ec - plain.ec).round() == rise
+}
+
+// What the blended water holds, as amounts that are only added to and taken from. The nutrient is
+// the EC times the mL, and likewise for the pH.
+data Ledger { ml: F64, nutrient: F64, ph_ml: F64 }
+
+fn Ledger.add_water(edit self, ml: F64, ec: F64, ph: F64) {
+  @ml += ml
+  @nutrient += ml * ec
+  @ph_ml += ml * ph
+}
+
+// Something that's poured in, after some minutes in which nothing is. With no pulse, it's a top-up.
+data Pouring { wait: Wait, pulse: Pulse? }
+type Wait = Int where 0 <= it <= 30
+type Pourings = List<Pouring> where it.size <= 12
+type FirstMinute = Int where 0 <= it <= 1440
+
+// Tops the tank up at minute `first`, with these pourings starting up to half an hour before that.
+fn expect_ledger_balances(profile: TankProfile, first: FirstMinute, pourings: [Pouring]) {
+  var due = List<(Int, Pulse?)>(), last = max(first - 30, 0)
+  due.push((first, none))
+  for pouring in pourings {
+    last += pouring.wait
+    due.push((last, pouring.pulse))
+  }
+
+  var tank = full_tank(profile), poured = List<(Int, Pump?, Int)>()
+  full_ml = F64(profile.litres) * 1000.0
+  var ledger = Ledger { ml: full_ml, nutrient: full_ml * 1400.0, ph_ml: full_ml * 5.9 }
+  for now in 0..last + 100 {
+    for (_, pulse) in due.filter(((minute, _)) => minute == now) {
+      if pulse is some(dose) { tank.pour(dose) }
+      poured.push((now, pulse?.pump, if pulse is some(dose) { dose.ml } else { tank.top_up() }))
+    }
+
+    for (minute, pump, ml) in poured {
+      if not (5 <= now - minute < profile.mixing_minutes) { continue }
+      share_ml = F64(ml) / F64(profile.mixing_minutes - 5)
+      match pump {
+        some(:nutrient) => ledger.nutrient += share_ml * F64(profile.nutrient_strength) * 1000.0
+        some(:acid) => ledger.ph_ml -= share_ml * F64(profile.acid_strength) * 1000.0
+        none => ledger.add_water(share_ml, 200.0, 7.4)
+      }
+    }
+
+    level_ml = tank.level_ml
+    tank.pass_minute(now)
+    drunk_ml = F64(level_ml - tank.level_ml)
+    ledger.add_water(-drunk_ml, 1.5 * ledger.nutrient / ledger.ml, ledger.ph_ml / ledger.ml)
+    ledger.ph_ml += 0.0002 * ledger.ml
+
+    expect (tank.ec - ledger.nutrient / ledger.ml).abs() < 0.000001
+    expect (tank.ph - ledger.ph_ml / ledger.ml).abs() < 0.000001
+  }
+
+  // Once everything has mixed, the whole tank holds just what went in and wasn't drunk.
+  expect (tank.ec - ledger.nutrient / F64(tank.level_ml)).abs() < 0.000001
+}
+
+test "mixing neither makes nor loses anything, however doses and top-ups overlap" (
+  profile: TankProfile,
+  first: FirstMinute,
+  pourings: Pourings,
+) {
+  expect_ledger_balances(profile, first, pourings)
+}
+
+test "nor does it in a half-empty tank, with a dose or a top-up every minute" {
+  (litres, daily_drink) = each((10, 5), (2000, 1000))
+  profile = TankProfile {
+    ..usual_tank,
+    litres,
+    daily_drink: DrinkLitres(daily_drink),
+    mixing_minutes: each(10, 60),
+  }
+
+  pulses = [some(Pulse { pump: :nutrient, ml: 60 }), some(Pulse { pump: :acid, ml: 60 }), none]
+  pourings =
+    List.filled_by(90, at => Pouring { wait: if at == 0 { 28 } else { 1 }, pulse: pulses[at % 3] })
+  expect_ledger_balances(profile, 1440, pourings)
 }
 
 test "a sample is close to the truth, even at the ends of the probes' ranges" (
