@@ -20,6 +20,7 @@ None.
 9. A hand-back changes nothing before its minute, and nothing in the tank that kept the old controller.
 10. While the new controller is in charge and the readings are fresh, a pump that stays due runs
     within four hours. Taking turns never breaks rule 1 or 2.
+11. Mixing neither makes nor loses nutrient, however doses and top-ups overlap.
 
 ## Other rules
 - A day runs from midnight to midnight, and a run starts at midnight. So a pump may give one day's
@@ -55,7 +56,8 @@ None.
 - Error that accumulated before an outage is kept. Error also accumulates in the shadow.
 - After a missed sample the smoothing starts again, so what's mixing shows sooner. The new controller
   expects water 4 minutes sooner, but not doses, so part of a pulse may come a few checks late.
-- A top-up always fills the tank, and only the new controller is told of it.
+- A top-up always fills the tank, and only the new controller is told of it. The level that it's told
+  counts the water that hasn't blended in yet. A dose adds no volume.
 - A decimal option is judged by its value, so `--drink 6.500` is 6.5, and `--drink 6.505` is refused.
 - `--outage 600-660` is stale from minute 600 to 659, for both probes. It may run past the last day,
   but a takeover, top-up or outage that begins after the run is refused.

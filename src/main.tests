@@ -29,7 +29,7 @@ test "the timeline has each differing pulse, each event and the regular readings
           15   1 00:15 stale stale  -                stale stale  -                 sensors out
           22   1 00:22  1196  4.01  -                 1205  4.01  -                 sensors back
          480   1 08:00  1200  4.11  -                 1219  4.11  -                 top-up 3.36 L
-         720   1 12:00  1157  4.25  -                 1176  4.25  -
+         720   1 12:00  1156  4.25  -                 1175  4.25  -
 
       day 1, old: nutrient 30 of 35 mL, acid 0 of 150 mL, EC 1101 to 1220, pH 3.99 to 4.40
       day 1, new: nutrient 35 of 35 mL, acid 0 of 150 mL, EC 1101 to 1240, pH 3.99 to 4.40
@@ -230,21 +230,20 @@ test "a day in the default tank" {
     *    450   1 07:30  1477  5.83  -                 1390  5.93  acid 4 mL
     *    475   1 07:55  1475  5.84  -                 1388  5.89  nutrient 4 mL
     *    480   1 08:00  1476  5.85  -                 1389  5.90  nutrient 10 mL    top-up 3.36 L
-    *    500   1 08:20  1441  5.89  -                 1403  5.94  acid 6 mL
-    *    700   1 11:40  1428  5.95  acid 5 mL         1399  5.93  acid 4 mL
-    *    705   1 11:45  1424  5.95  acid 5 mL         1395  5.94  -
-         720   1 12:00  1422  5.87  -                 1393  5.89  -
-    *    735   1 12:15  1417  5.84  -                 1388  5.89  nutrient 5 mL
-    *    905   1 15:05  1414  5.88  -                 1406  5.93  acid 4 mL
-    *   1115   1 18:35  1397  5.92  -                 1389  5.92  acid 4 mL
-    *   1175   1 19:35  1397  5.94  acid 5 mL         1389  5.90  -
-    *   1180   1 19:40  1397  5.94  acid 5 mL         1389  5.91  -
-    *   1220   1 20:20  1393  5.82  -                 1385  5.89  nutrient 5 mL
-    *   1275   1 21:15  1392  5.85  -                 1405  5.93  acid 4 mL
-    *   1285   1 21:25  1388  5.84  nutrient 10 mL    1401  5.91  -
+    *    500   1 08:20  1440  5.90  -                 1403  5.94  acid 6 mL
+    *    705   1 11:45  1423  5.95  acid 5 mL         1395  5.94  -
+         720   1 12:00  1421  5.87  -                 1394  5.89  -
+    *    735   1 12:15  1416  5.84  -                 1389  5.88  nutrient 5 mL
+    *    945   1 15:45  1407  5.89  -                 1399  5.93  acid 4 mL
+    *   1120   1 18:40  1398  5.93  -                 1391  5.93  acid 4 mL
+    *   1175   1 19:35  1396  5.94  acid 5 mL         1389  5.90  -
+    *   1180   1 19:40  1397  5.94  acid 5 mL         1390  5.90  -
+    *   1220   1 20:20  1393  5.82  -                 1386  5.88  nutrient 4 mL
+    *   1265   1 21:05  1389  5.84  nutrient 10 mL    1399  5.90  -
+    *   1365   1 22:45  1431  5.87  -                 1399  5.93  acid 4 mL
 
       day 1, old: nutrient 110 of 200 mL, acid 95 of 150 mL, EC 1101 to 1499, pH 5.77 to 6.52
-      day 1, new: nutrient 102 of 200 mL, acid 92 of 150 mL, EC 1101 to 1413, pH 5.87 to 6.52
+      day 1, new: nutrient 101 of 200 mL, acid 93 of 150 mL, EC 1101 to 1414, pH 5.87 to 6.52
 
 
     """
@@ -293,28 +292,26 @@ test "a day in a small tank, with small pulses" {
     *    360   1 06:00  1475  5.82  -                 1396  5.93  acid 1 mL
     *    390   1 06:30  1468  5.81  -                 1390  5.89  nutrient 1 mL
     *    480   1 08:00  1461  5.85  -                 1394  5.92  nutrient 8 mL     top-up 2.17 L
-    *    500   1 08:20  1406  5.92  -                 1404  5.99  acid 5 mL
-    *    515   1 08:35  1391  5.94  acid 2 mL         1405  5.95  -
-    *    520   1 08:40  1392  5.94  acid 2 mL         1407  5.91  -
-    *    550   1 09:10  1389  5.83  nutrient 4 mL     1403  5.88  -
-    *    685   1 11:25  1416  5.86  -                 1390  5.91  nutrient 2 mL
-         720   1 12:00  1416  5.87  -                 1410  5.91  -
-    *    780   1 13:00  1411  5.88  -                 1406  5.93  acid 1 mL
-    *    855   1 14:15  1403  5.89  -                 1398  5.92  acid 1 mL
-    *    945   1 15:45  1394  5.92  -                 1388  5.92  nutrient 1 mL
-    *    990   1 16:30  1396  5.92  -                 1401  5.92  acid 1 mL
-    *   1025   1 17:05  1389  5.93  nutrient 4 mL     1394  5.90  -
-    *   1030   1 17:10  1388  5.93  nutrient 4 mL     1393  5.90  -
-    *   1065   1 17:45  1473  5.94  acid 2 mL         1393  5.91  -
-    *   1070   1 17:50  1473  5.94  acid 2 mL         1392  5.91  -
-    *   1105   1 18:25  1470  5.84  -                 1390  5.91  nutrient 1 mL
-    *   1125   1 18:45  1465  5.85  -                 1394  5.93  acid 2 mL
-    *   1175   1 19:35  1461  5.86  -                 1392  5.88  nutrient 1 mL
-    *   1285   1 21:25  1448  5.87  -                 1390  5.89  nutrient 2 mL
-    *   1430   1 23:50  1437  5.91  -                 1402  5.93  acid 1 mL
+    *    500   1 08:20  1404  5.92  -                 1404  5.99  acid 5 mL
+    *    510   1 08:30  1389  5.93  nutrient 4 mL     1405  5.98  -
+    *    515   1 08:35  1389  5.94  nutrient 4 mL     1405  5.95  -
+    *    540   1 09:00  1466  5.94  acid 2 mL         1404  5.89  -
+    *    545   1 09:05  1468  5.94  acid 2 mL         1404  5.89  -
+    *    685   1 11:25  1453  5.86  -                 1390  5.91  nutrient 2 mL
+         720   1 12:00  1454  5.87  -                 1411  5.92  -
+    *    780   1 13:00  1449  5.88  -                 1406  5.93  acid 2 mL
+    *    985   1 16:25  1427  5.91  -                 1385  5.91  nutrient 2 mL
+    *   1025   1 17:05  1426  5.93  -                 1405  5.93  acid 1 mL
+    *   1040   1 17:20  1426  5.94  acid 2 mL         1405  5.92  -
+    *   1105   1 18:25  1422  5.89  -                 1401  5.92  acid 1 mL
+    *   1220   1 20:20  1408  5.90  -                 1387  5.90  nutrient 2 mL
+    *   1245   1 20:45  1410  5.92  -                 1410  5.92  acid 1 mL
+    *   1275   1 21:15  1405  5.94  acid 2 mL         1406  5.91  -
+    *   1280   1 21:20  1407  5.94  acid 2 mL         1408  5.91  -
+    *   1365   1 22:45  1399  5.84  -                 1400  5.92  acid 1 mL
 
-      day 1, old: nutrient 52 of 200 mL, acid 38 of 150 mL, EC 1101 to 1497, pH 5.76 to 6.52
-      day 1, new: nutrient 48 of 200 mL, acid 38 of 150 mL, EC 1101 to 1416, pH 5.86 to 6.52
+      day 1, old: nutrient 48 of 200 mL, acid 40 of 150 mL, EC 1101 to 1497, pH 5.76 to 6.52
+      day 1, new: nutrient 47 of 200 mL, acid 38 of 150 mL, EC 1101 to 1413, pH 5.87 to 6.52
 
 
     """
@@ -358,10 +355,10 @@ test "a day in a large tank that mixes slowly, with strong doses" {
     *    280   1 04:40  1467  5.80  -                 1389  5.90  nutrient 10 mL
     *    405   1 06:45  1456  5.83  -                 1397  5.94  acid 7 mL
     *    480   1 08:00  1454  5.85  -                 1395  5.91  nutrient 27 mL    top-up 12.42 L
-    *    530   1 08:50  1415  5.89  -                 1406  5.94  acid 7 mL
+    *    530   1 08:50  1414  5.89  -                 1406  5.94  acid 7 mL
     *    590   1 09:50  1409  5.92  -                 1402  5.93  acid 2 mL
          720   1 12:00  1404  5.93  -                 1397  5.93  -
-    *    845   1 14:05  1397  5.96  -                 1389  5.96  nutrient 5 mL
+    *    845   1 14:05  1396  5.96  -                 1389  5.96  nutrient 5 mL
 
       day 1, old: nutrient 200 of 200 mL, acid 120 of 120 mL, EC 1101 to 1474, pH 5.78 to 6.53
       day 1, new: nutrient 200 of 200 mL, acid 120 of 120 mL, EC 1101 to 1407, pH 5.88 to 6.52
@@ -404,35 +401,37 @@ test "a day in a thirsty tank, with outages" {
     *    450   1 07:30  1823  5.28  -                 1375  5.96  nutrient 2 mL
     *    480   1 08:00  1813  5.30  -                 1389  5.94  nutrient 21 mL    top-up 6.67 L
          483   1 08:03 stale stale  -                stale stale  -                 sensors out
-         484   1 08:04  1811  5.31  -                 1390  5.95  -                 sensors back
-    *    510   1 08:30  1581  5.58  -                 1392  6.14  acid 9 mL
-    *    545   1 09:05  1546  5.63  -                 1387  5.95  acid 2 mL
-    *    575   1 09:35  1537  5.63  -                 1379  5.91  nutrient 2 mL
-    *    620   1 10:20  1524  5.65  -                 1389  5.91  nutrient 1 mL
-    *    655   1 10:55  1511  5.64  -                 1387  5.90  nutrient 2 mL
-         720   1 12:00  1497  5.66  -                 1395  5.93  -
-    *    735   1 12:15  1489  5.66  -                 1387  5.93  nutrient 2 mL
-    *    765   1 12:45  1481  5.66  -                 1400  5.93  acid 1 mL
-    *    820   1 13:40  1467  5.69  -                 1389  5.93  acid 1 mL
-    *    850   1 14:10  1456  5.69  -                 1379  5.90  nutrient 2 mL
-    *    910   1 15:10  1442  5.69  -                 1389  5.90  nutrient 1 mL
-    *    945   1 15:45  1428  5.72  -                 1386  5.93  nutrient 2 mL
-    *    995   1 16:35  1416  5.72  -                 1399  5.93  acid 1 mL
-    *   1025   1 17:05  1407  5.72  -                 1390  5.90  nutrient 1 mL
-    *   1070   1 17:50  1395  5.73  -                 1390  5.91  nutrient 1 mL
-    *   1095   1 18:15  1389  5.74  nutrient 10 mL    1393  5.91  -
-    *   1100   1 18:20  1387  5.73  nutrient 10 mL    1394  5.91  -
-    *   1110   1 18:30  1431  5.74  -                 1388  5.92  nutrient 1 mL
-    *   1140   1 19:00  1626  5.74  -                 1391  5.92  acid 1 mL
-    *   1170   1 19:30  1617  5.75  -                 1385  5.90  nutrient 2 mL
-    *   1230   1 20:30  1595  5.76  -                 1391  5.91  nutrient 1 mL
-    *   1260   1 21:00  1584  5.77  -                 1394  5.92  acid 1 mL
-    *   1290   1 21:30  1570  5.77  -                 1383  5.89  nutrient 2 mL
-    *   1360   1 22:40  1547  5.79  -                 1391  5.90  nutrient 1 mL
-    *   1400   1 23:20  1528  5.79  -                 1389  5.91  nutrient 1 mL
+         484   1 08:04  1810  5.31  -                 1389  5.95  -                 sensors back
+    *    510   1 08:30  1560  5.61  -                 1392  6.16  acid 10 mL
+    *    545   1 09:05  1524  5.66  -                 1387  5.95  acid 1 mL
+    *    575   1 09:35  1516  5.66  -                 1379  5.92  nutrient 2 mL
+    *    620   1 10:20  1504  5.67  -                 1389  5.93  nutrient 1 mL
+    *    655   1 10:55  1491  5.66  -                 1387  5.92  nutrient 2 mL
+    *    685   1 11:25  1483  5.68  -                 1399  5.94  acid 2 mL
+         720   1 12:00  1476  5.69  -                 1396  5.89  -
+    *    735   1 12:15  1468  5.69  -                 1388  5.90  nutrient 1 mL
+    *    785   1 13:05  1455  5.70  -                 1386  5.90  nutrient 2 mL
+    *    840   1 14:00  1445  5.72  -                 1399  5.93  acid 1 mL
+    *    870   1 14:30  1434  5.72  -                 1389  5.89  nutrient 1 mL
+    *    910   1 15:10  1422  5.72  -                 1389  5.89  nutrient 1 mL
+    *    945   1 15:45  1408  5.74  -                 1387  5.92  nutrient 2 mL
+    *   1025   1 17:05  1387  5.75  nutrient 10 mL    1390  5.92  nutrient 1 mL
+    *   1030   1 17:10  1385  5.75  nutrient 10 mL    1388  5.93  -
+    *   1055   1 17:35  1576  5.75  -                 1396  5.93  acid 1 mL
+    *   1085   1 18:05  1619  5.76  -                 1387  5.91  nutrient 1 mL
+    *   1110   1 18:30  1607  5.76  -                 1385  5.91  nutrient 1 mL
+    *   1145   1 19:05  1595  5.76  -                 1391  5.91  nutrient 1 mL
+    *   1175   1 19:35  1583  5.79  -                 1393  5.93  acid 1 mL
+    *   1205   1 20:05  1577  5.77  -                 1389  5.90  nutrient 1 mL
+    *   1240   1 20:40  1563  5.79  -                 1390  5.90  nutrient 1 mL
+    *   1265   1 21:05  1548  5.80  -                 1386  5.91  nutrient 1 mL
+    *   1295   1 21:35  1540  5.81  -                 1396  5.92  acid 1 mL
+    *   1325   1 22:05  1531  5.81  -                 1389  5.89  nutrient 1 mL
+    *   1360   1 22:40  1519  5.82  -                 1392  5.89  nutrient 1 mL
+    *   1400   1 23:20  1500  5.82  -                 1389  5.90  nutrient 1 mL
 
       day 1, old: nutrient 110 of 200 mL, acid 45 of 150 mL, EC 852 to 1852, pH 5.27 to 6.58
-      day 1, new: nutrient 95 of 200 mL, acid 39 of 150 mL, EC 852 to 1407, pH 5.88 to 6.58
+      day 1, new: nutrient 95 of 200 mL, acid 40 of 150 mL, EC 852 to 1408, pH 5.88 to 6.58
 
 
     """
@@ -460,11 +459,11 @@ test "a day in a tank too small for 1 mL of its nutrient" {
     *     55   1 00:55  2595  5.97  acid 1 mL         1096  5.91  -
     *    360   1 06:00  2572  5.78  -                 1089  5.98  acid 1 mL
          480   1 08:00  2558  5.80  -                 1082  5.90  -                 top-up 0.33 L
-    *    615   1 10:15  2473  5.88  -                 1051  5.98  acid 1 mL
-         720   1 12:00  2460  5.89  -                 1044  5.89  -
-    *    905   1 15:05  2446  5.94  acid 1 mL         1039  5.94  -
-    *   1120   1 18:40  2422  5.88  -                 1026  5.98  acid 1 mL
-    *   1430   1 23:50  2396  5.94  acid 1 mL         1015  5.93  -
+    *    615   1 10:15  2472  5.88  -                 1051  5.98  acid 1 mL
+         720   1 12:00  2459  5.89  -                 1044  5.89  -
+    *    905   1 15:05  2445  5.94  acid 1 mL         1039  5.94  -
+    *   1120   1 18:40  2421  5.88  -                 1026  5.98  acid 1 mL
+    *   1390   1 23:10  2403  5.94  acid 1 mL         1021  5.93  -
 
       day 1, old: nutrient 3 of 200 mL, acid 10 of 150 mL, EC 1101 to 2600, pH 5.70 to 6.51
       day 1, new: nutrient 0 of 200 mL, acid 9 of 150 mL, EC 1015 to 1104, pH 5.86 to 6.51
@@ -496,12 +495,12 @@ test "a day with a hand-back between checks, while the new controller's doses ar
     *    130   1 02:10  1493  6.00  acid 5 mL         1505  5.81  -
     *    135   1 02:15  1494  5.95  acid 5 mL         1505  5.78  -
          480   1 08:00  1476  5.85  -                 1487  5.85  -                 top-up 3.36 L
-    *    645   1 10:45  1423  5.93  -                 1433  5.94  acid 5 mL
-    *    700   1 11:40  1428  5.95  acid 5 mL         1439  5.90  -
-    *    705   1 11:45  1424  5.95  acid 5 mL         1434  5.90  -
-         720   1 12:00  1422  5.87  -                 1433  5.89  -
-    *    905   1 15:05  1414  5.88  -                 1425  5.94  acid 5 mL
-    *   1285   1 21:25  1388  5.84  nutrient 10 mL    1399  5.84  -
+    *    645   1 10:45  1422  5.93  -                 1433  5.94  acid 5 mL
+    *    700   1 11:40  1427  5.95  acid 5 mL         1438  5.90  -
+    *    705   1 11:45  1423  5.95  acid 5 mL         1434  5.90  -
+         720   1 12:00  1421  5.87  -                 1432  5.89  -
+    *    905   1 15:05  1414  5.89  -                 1424  5.94  acid 5 mL
+    *   1265   1 21:05  1389  5.84  nutrient 10 mL    1400  5.84  -
 
       day 1, old: nutrient 110 of 400 mL, acid 95 of 150 mL, EC 1101 to 1499, pH 5.77 to 6.52
       day 1, new: nutrient 103 of 400 mL, acid 95 of 150 mL, EC 1101 to 1510, pH 5.76 to 6.52
@@ -551,21 +550,21 @@ test "a day with a hand-back on a settled tank" {
     *    455   1 07:35  1480  5.84  -                 1394  5.94  acid 5 mL
     *    475   1 07:55  1475  5.84  -                 1388  5.89  nutrient 10 mL
     *    480   1 08:00  1476  5.85  -                 1389  5.89  nutrient 10 mL    top-up 3.36 L
-    *    510   1 08:30  1431  5.90  -                 1425  5.94  acid 5 mL
-    *    515   1 08:35  1431  5.91  -                 1426  5.95  acid 5 mL
-    *    520   1 08:40  1433  5.91  -                 1427  5.94  acid 5 mL
-    *    700   1 11:40  1428  5.95  acid 5 mL         1422  5.83  -
-    *    705   1 11:45  1424  5.95  acid 5 mL         1418  5.83  -
-         720   1 12:00  1422  5.87  -                 1416  5.83  -
-    *   1175   1 19:35  1397  5.94  acid 5 mL         1391  5.93  -
-    *   1180   1 19:40  1397  5.94  acid 5 mL         1392  5.93  -
-    *   1220   1 20:20  1393  5.82  -                 1388  5.92  nutrient 10 mL
-    *   1255   1 20:55  1394  5.85  -                 1431  5.94  acid 5 mL
-    *   1260   1 21:00  1395  5.84  -                 1432  5.94  acid 5 mL
-    *   1285   1 21:25  1388  5.84  nutrient 10 mL    1425  5.83  -
+    *    510   1 08:30  1431  5.90  -                 1426  5.94  acid 5 mL
+    *    515   1 08:35  1431  5.91  -                 1427  5.95  acid 5 mL
+    *    520   1 08:40  1432  5.91  -                 1428  5.94  acid 5 mL
+    *    700   1 11:40  1427  5.95  acid 5 mL         1423  5.83  -
+    *    705   1 11:45  1423  5.95  acid 5 mL         1419  5.84  -
+         720   1 12:00  1421  5.87  -                 1418  5.83  -
+    *   1175   1 19:35  1396  5.94  acid 5 mL         1392  5.93  -
+    *   1180   1 19:40  1397  5.94  acid 5 mL         1393  5.93  -
+    *   1220   1 20:20  1393  5.82  -                 1389  5.92  nutrient 10 mL
+    *   1255   1 20:55  1394  5.85  -                 1432  5.95  acid 5 mL
+    *   1260   1 21:00  1394  5.84  -                 1433  5.94  acid 5 mL
+    *   1265   1 21:05  1389  5.84  nutrient 10 mL    1428  5.93  -
 
       day 1, old: nutrient 110 of 200 mL, acid 95 of 150 mL, EC 1101 to 1499, pH 5.77 to 6.52
-      day 1, new: nutrient 108 of 200 mL, acid 96 of 150 mL, EC 1101 to 1433, pH 5.78 to 6.52
+      day 1, new: nutrient 108 of 200 mL, acid 96 of 150 mL, EC 1101 to 1434, pH 5.79 to 6.52
 
 
     """
@@ -611,20 +610,21 @@ test "a day with a hand-back in the minute of a top-up and an outage" {
     *    450   1 07:30  1477  5.83  -                 1390  5.93  acid 4 mL
     *    475   1 07:55  1475  5.84  -                 1388  5.89  nutrient 4 mL
          480   1 08:00 stale stale  -                stale stale  -                 hand-back, top-up 3.36 L, sensors out
-         497   1 08:17  1434  5.89  -                 1366  5.94  -                 sensors back
-    *    500   1 08:20  1435  5.90  -                 1367  5.95  nutrient 10 mL
-    *    505   1 08:25  1434  5.89  -                 1365  5.94  nutrient 10 mL
-    *    510   1 08:30  1430  5.90  -                 1370  5.95  nutrient 10 mL
-    *    530   1 08:50  1432  5.90  -                 1474  5.95  acid 5 mL
-    *    535   1 08:55  1428  5.90  -                 1477  5.95  acid 5 mL
-    *    540   1 09:00  1430  5.91  -                 1482  5.95  acid 5 mL
-    *    700   1 11:40  1428  5.95  acid 5 mL         1480  5.84  -
-    *    705   1 11:45  1424  5.95  acid 5 mL         1475  5.84  -
-         720   1 12:00  1422  5.87  -                 1474  5.84  -
-    *   1285   1 21:25  1388  5.84  nutrient 10 mL    1439  5.84  -
+         497   1 08:17  1434  5.90  -                 1365  5.94  -                 sensors back
+    *    500   1 08:20  1435  5.91  -                 1367  5.95  nutrient 10 mL
+    *    505   1 08:25  1433  5.89  -                 1365  5.94  nutrient 10 mL
+    *    510   1 08:30  1430  5.90  -                 1369  5.95  nutrient 10 mL
+    *    515   1 08:35  1430  5.91  -                 1389  5.96  nutrient 10 mL
+    *    535   1 08:55  1427  5.90  -                 1509  5.95  acid 5 mL
+    *    540   1 09:00  1430  5.91  -                 1520  5.96  acid 5 mL
+    *    545   1 09:05  1430  5.91  -                 1522  5.95  acid 5 mL
+    *    700   1 11:40  1427  5.95  acid 5 mL         1519  5.84  -
+    *    705   1 11:45  1423  5.95  acid 5 mL         1515  5.85  -
+         720   1 12:00  1421  5.87  -                 1513  5.84  -
+    *   1265   1 21:05  1389  5.84  nutrient 10 mL    1480  5.84  -
 
       day 1, old: nutrient 110 of 300 mL, acid 95 of 150 mL, EC 1101 to 1499, pH 5.77 to 6.52
-      day 1, new: nutrient 112 of 300 mL, acid 95 of 150 mL, EC 1101 to 1484, pH 5.80 to 6.52
+      day 1, new: nutrient 122 of 300 mL, acid 95 of 150 mL, EC 1101 to 1524, pH 5.80 to 6.52
 
 
     """
@@ -675,49 +675,45 @@ test "a hand-back on the second day, in a small tank" {
     *    360   1 06:00  1475  5.82  -                 1396  5.93  acid 1 mL
     *    390   1 06:30  1468  5.81  -                 1390  5.89  nutrient 1 mL
     *    480   1 08:00  1461  5.85  -                 1394  5.92  nutrient 8 mL     top-up 2.17 L
-    *    500   1 08:20  1406  5.92  -                 1404  5.99  acid 5 mL
-    *    515   1 08:35  1391  5.94  acid 2 mL         1405  5.95  -
-    *    520   1 08:40  1392  5.94  acid 2 mL         1407  5.91  -
-    *    550   1 09:10  1389  5.83  nutrient 4 mL     1403  5.88  -
-    *    685   1 11:25  1416  5.86  -                 1390  5.91  nutrient 2 mL
-    *    780   1 13:00  1411  5.88  -                 1406  5.93  acid 1 mL
-    *    855   1 14:15  1403  5.89  -                 1398  5.92  acid 1 mL
-    *    945   1 15:45  1394  5.92  -                 1388  5.92  nutrient 1 mL
-    *    990   1 16:30  1396  5.92  -                 1401  5.92  acid 1 mL
-    *   1025   1 17:05  1389  5.93  nutrient 4 mL     1394  5.90  -
-    *   1030   1 17:10  1388  5.93  nutrient 4 mL     1393  5.90  -
-    *   1065   1 17:45  1473  5.94  acid 2 mL         1393  5.91  -
-    *   1070   1 17:50  1473  5.94  acid 2 mL         1392  5.91  -
-    *   1105   1 18:25  1470  5.84  -                 1390  5.91  nutrient 1 mL
-    *   1125   1 18:45  1465  5.85  -                 1394  5.93  acid 2 mL
-    *   1175   1 19:35  1461  5.86  -                 1392  5.88  nutrient 1 mL
-    *   1285   1 21:25  1448  5.87  -                 1390  5.89  nutrient 2 mL
-    *   1430   1 23:50  1437  5.91  -                 1402  5.93  acid 1 mL
+    *    500   1 08:20  1404  5.92  -                 1404  5.99  acid 5 mL
+    *    510   1 08:30  1389  5.93  nutrient 4 mL     1405  5.98  -
+    *    515   1 08:35  1389  5.94  nutrient 4 mL     1405  5.95  -
+    *    540   1 09:00  1466  5.94  acid 2 mL         1404  5.89  -
+    *    545   1 09:05  1468  5.94  acid 2 mL         1404  5.89  -
+    *    685   1 11:25  1453  5.86  -                 1390  5.91  nutrient 2 mL
+    *    780   1 13:00  1449  5.88  -                 1406  5.93  acid 2 mL
+    *    985   1 16:25  1427  5.91  -                 1385  5.91  nutrient 2 mL
+    *   1025   1 17:05  1426  5.93  -                 1405  5.93  acid 1 mL
+    *   1040   1 17:20  1426  5.94  acid 2 mL         1405  5.92  -
+    *   1105   1 18:25  1422  5.89  -                 1401  5.92  acid 1 mL
+    *   1220   1 20:20  1408  5.90  -                 1387  5.90  nutrient 2 mL
+    *   1245   1 20:45  1410  5.92  -                 1410  5.92  acid 1 mL
+    *   1275   1 21:15  1405  5.94  acid 2 mL         1406  5.91  -
+    *   1280   1 21:20  1407  5.94  acid 2 mL         1408  5.91  -
+    *   1365   1 22:45  1399  5.84  -                 1400  5.92  acid 1 mL
 
-      day 1, old: nutrient 52 of 200 mL, acid 38 of 150 mL, EC 1101 to 1497, pH 5.76 to 6.52
-      day 1, new: nutrient 48 of 200 mL, acid 38 of 150 mL, EC 1101 to 1416, pH 5.86 to 6.52
+      day 1, old: nutrient 48 of 200 mL, acid 40 of 150 mL, EC 1101 to 1497, pH 5.76 to 6.52
+      day 1, new: nutrient 47 of 200 mL, acid 38 of 150 mL, EC 1101 to 1413, pH 5.87 to 6.52
 
-        1440   2 00:00  1440  5.90  -                 1404  5.92  -
-    *   1575   2 02:15  1430  5.93  -                 1395  5.93  acid 1 mL
-    *   1595   2 02:35  1422  5.93  -                 1387  5.91  nutrient 1 mL
-    *   1610   2 02:50  1425  5.95  acid 2 mL         1396  5.91  -
-    *   1615   2 02:55  1420  5.94  acid 2 mL         1394  5.90  -
-    *   1670   2 03:50  1414  5.83  -                 1391  5.92  acid 1 mL
-        1700   2 04:20  1415  5.85  -                 1392  5.90  -                 hand-back
-    *   1720   2 04:40  1412  5.83  -                 1389  5.89  nutrient 4 mL
-    *   1725   2 04:45  1413  5.84  -                 1389  5.90  nutrient 4 mL
-    *   1885   2 07:25  1396  5.89  -                 1465  5.94  acid 2 mL
-        1920   2 08:00  1395  5.88  -                 1464  5.88  -                 top-up 6.50 L
-    *   1930   2 08:10  1359  5.93  nutrient 4 mL     1426  5.92  -
-    *   1965   2 08:45  1389  6.12  nutrient 4 mL     1408  6.12  -
-    *   1980   2 09:00  1502  6.12  -                 1501  6.12  acid 2 mL
-    *   2015   2 09:35  1526  5.96  acid 2 mL         1505  5.90  -
-    *   2755   2 21:55  1462  5.94  acid 2 mL         1441  5.93  -
-    *   2760   2 22:00  1464  5.94  acid 2 mL         1443  5.93  -
-    *   2790   2 22:30  1462  5.83  -                 1441  5.94  acid 2 mL
+        1440   2 00:00  1392  5.85  -                 1394  5.90  -
+    *   1450   2 00:10  1389  5.85  nutrient 4 mL     1390  5.90  -
+    *   1485   2 00:45  1429  5.86  -                 1385  5.91  nutrient 2 mL
+    *   1525   2 01:25  1429  5.86  -                 1407  5.92  acid 1 mL
+    *   1640   2 03:20  1414  5.90  -                 1393  5.92  acid 1 mL
+        1700   2 04:20  1413  5.91  -                 1392  5.90  -                 hand-back
+    *   1720   2 04:40  1410  5.89  -                 1389  5.89  nutrient 4 mL
+    *   1830   2 06:30  1401  5.94  acid 2 mL         1427  5.93  -
+    *   1885   2 07:25  1393  5.89  -                 1419  5.94  acid 2 mL
+        1920   2 08:00  1393  5.88  -                 1418  5.88  -                 top-up 6.50 L
+    *   1965   2 08:45  1373  6.14  nutrient 4 mL     1395  6.13  -
+    *   1980   2 09:00  1486  6.14  -                 1488  6.14  acid 2 mL
+    *   2015   2 09:35  1511  5.98  acid 2 mL         1492  5.92  -
+    *   2020   2 09:40  1510  5.94  acid 2 mL         1491  5.88  -
+    *   2740   2 21:40  1446  5.90  -                 1428  5.94  acid 2 mL
+    *   2745   2 21:45  1447  5.89  -                 1429  5.94  acid 2 mL
 
-      day 2, old: nutrient 32 of 200 mL, acid 22 of 150 mL, EC 1242 to 1530, pH 5.78 to 6.13
-      day 2, new: nutrient 33 of 200 mL, acid 20 of 150 mL, EC 1286 to 1509, pH 5.77 to 6.13
+      day 2, old: nutrient 36 of 200 mL, acid 18 of 150 mL, EC 1227 to 1514, pH 5.75 to 6.15
+      day 2, new: nutrient 34 of 200 mL, acid 22 of 150 mL, EC 1248 to 1496, pH 5.79 to 6.15
 
 
     """
@@ -755,13 +751,13 @@ test "a hand-back in the run's last minute" {
     *    130   1 02:10  1493  6.00  acid 5 mL         1493  6.00  -
     *    135   1 02:15  1494  5.95  acid 5 mL         1494  5.95  -
          480   1 08:00  1476  5.85  -                 1476  5.85  -                 top-up 3.36 L
-    *    705   1 11:45  1424  5.95  acid 5 mL         1424  5.95  -
-         720   1 12:00  1422  5.87  -                 1422  5.87  -
-    *   1175   1 19:35  1397  5.94  acid 5 mL         1397  5.94  -
+    *    705   1 11:45  1423  5.95  acid 5 mL         1423  5.95  -
+         720   1 12:00  1421  5.87  -                 1421  5.87  -
+    *   1175   1 19:35  1396  5.94  acid 5 mL         1396  5.94  -
     *   1180   1 19:40  1397  5.94  acid 5 mL         1397  5.94  -
-    *   1285   1 21:25  1388  5.84  nutrient 10 mL    1388  5.84  -
-        1438   1 23:58  1428  5.88  -                 1428  5.88  -                 takeover
-        1439   1 23:59  1430  5.88  -                 1430  5.88  -                 hand-back
+    *   1265   1 21:05  1389  5.84  nutrient 10 mL    1389  5.84  -
+        1438   1 23:58  1427  5.88  -                 1427  5.88  -                 takeover
+        1439   1 23:59  1429  5.88  -                 1429  5.88  -                 hand-back
 
       day 1, old: nutrient 110 of 200 mL, acid 95 of 150 mL, EC 1101 to 1499, pH 5.77 to 6.52
       day 1, new: nutrient 110 of 200 mL, acid 95 of 150 mL, EC 1101 to 1499, pH 5.77 to 6.52

@@ -124,7 +124,9 @@ test "a top-up is still made up for if a sample is missed between it and the tak
   _ = rig.run_for(1440)
   _ = rig.step(Events { is_top_up: true })
   _ = rig.step(Events { is_stale: true })
-  expect rig.run_for(120).all(step => step.reading is some(now) and 1360 <= now.ec <= 1430)
+
+  // Under the old controller, it would fall to 1313.
+  expect rig.run_for(120).all(step => step.reading is some(now) and 1358 <= now.ec <= 1430)
 }
 
 test "water that was added in the shadow is made up for at the takeover" {
@@ -396,7 +398,7 @@ test "a low tank doesn't overshoot after an outage, and ends as it would with no
     rig.new_controller = Controller.new(usual_tank, usual_pulses, weak_tank.target)
   }
 
-  expect highest_ec(rig.run_for(60)) == 1391
+  expect highest_ec(rig.run_for(60)) == 1390
 }
 
 test "the count of turns outlasts an outage of days" {

@@ -22,14 +22,19 @@ type Addition { liquid: Liquid, ml: F64, age: Size = 0 }
 
 pub type Tank {
   pub readonly profile: TankProfile,
-  ec: F64,
-  ph: F64,
   pub readonly level_ml: LevelMl,  // Doses are too small to change it.
   mixing: List<Addition> = [],
+
+  // The blended water, which the plants drink and the probes read. A top-up raises the level at
+  // once, but only joins this as it blends in.
+  blended_ml: F64,
+  ec: F64,
+  ph: F64,
 }
 
 pub fn Tank.new(profile: TankProfile, start: Reading) -> Tank {
-  Tank { profile, ec: F64(start.ec), ph: F64(start.ph), level_ml: profile.full_ml() }
+  level_ml = profile.full_ml()
+  Tank { profile, level_ml, blended_ml: F64(level_ml), ec: F64(start.ec), ph: F64(start.ph) }
 }
 
 pub fn Tank.pour(edit self, pulse: Pulse) {
@@ -81,12 +86,15 @@ pub fn Tank.pass_minute(edit self, minute: Minute) {
 
   drunk_ml = drink_ml(@profile, minute)
   @level_ml -= drunk_ml
-  @ec -= @ec * (nutrient_appetite - 1.0) * F64(drunk_ml) / F64(@level_ml)
+  @blended_ml -= F64(drunk_ml)
+  @ec -= @ec * (nutrient_appetite - 1.0) * F64(drunk_ml) / @blended_ml
   @ph += ph_rise_per_minute
 }
 
 fn Tank.blend(edit self, liquid: Liquid, ml: F64) {
-  share = ml / F64(@level_ml)
+  if liquid is :water { @blended_ml += ml }
+
+  share = ml / @blended_ml
   match liquid {
     :dose(:nutrient) => @ec += share * F64(@profile.strength(:nutrient))
     :dose(:acid) => @ph -= share * F64(@profile.strength(:acid)) / 100.0

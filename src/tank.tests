@@ -61,7 +61,7 @@ test "a top-up fills the tank, and moves it toward fresh water as it mixes" {
   expect tank.top_up() == 0
   expect after(tank, 5).ec.round() == 1327.0
   mixed = after(tank, 20)
-  expect mixed.ec.round() == 1218.0 and mixed.ph.to_fixed(2) == "6.31"
+  expect mixed.ec.round() == 1213.0 and mixed.ph.to_fixed(2) == "6.31"
 }
 
 test "a top-up doesn't wash out a dose that's still mixing" {
@@ -70,8 +70,8 @@ test "a top-up doesn't wash out a dose that's still mixing" {
   _ = plain.top_up()
   _ = dosed.top_up()
 
-  // That's the 60 that it adds to a full tank, less what the water dilutes as they mix together.
-  expect (after(dosed, 20).ec - after(plain, 20).ec).round() == 57.0
+  // That's the 60 that it adds to a full tank.
+  expect (after(dosed, 20).ec - after(plain, 20).ec).round() == 60.0
 }
 
 const thirsty_tank = TankProfile { ..usual_tank, daily_drink: 50 }
@@ -153,6 +153,9 @@ fn expect_ledger_balances(profile: TankProfile, first: FirstMinute, pourings: [P
 
     expect (tank.ec - ledger.nutrient / ledger.ml).abs() < 0.000001
     expect (tank.ph - ledger.ph_ml / ledger.ml).abs() < 0.000001
+
+    // The plants drink at most half the tank in a day, and a little more while its top-up blends.
+    expect tank.blended_ml >= 0.49 * full_ml
   }
 
   // Once everything has mixed, the whole tank holds just what went in and wasn't drunk.
