@@ -103,12 +103,16 @@ fn range_of(label: Str, day: Str) -> (F64, F64)? {
   (try low.to_float(), try (try rest).cut(',').0.to_float())
 }
 
-test "a nutrient that's often due doesn't shut the acid out" {
-  hourly = List.filled_by(239, hour => "--top-up {60 * (hour + 1)}").join(" ")
+fn top_up_each_hour(days: Size) -> Text {
+  List.filled_by(24 * days - 1, hour => "--top-up {60 * (hour + 1)}").join(" ")
+}
 
+test "a nutrient that's often due doesn't shut the acid out" {
   // Half a tank of fresh water takes the pH to 6.65 by itself.
-  (tank, highest) =
-    each(("--drink 30 {hourly}", 6.10), ("--drink 50 --target-ec 2400 --nutrient-limit 1000", 6.80))
+  (tank, highest) = each(
+    ("--drink 30 {top_up_each_hour(10)}", 6.10),
+    ("--drink 50 --target-ec 2400 --nutrient-limit 1000", 6.80),
+  )
   expect run("--takeover 1440 --days 10 --mixing 60 {tank}") == 0
   expect new_days().size == 10
   for day in new_days()[1..] {
@@ -764,4 +768,70 @@ test "a hand-back in the run's last minute" {
 
 
     """
+}
+
+const hourly_top_ups: [u8] = embed "printouts/hourly_top_ups.txt"
+
+test "three days with a top-up every hour" {
+  expect run("--takeover 1440 --days 3 --every 1440 --drink 30 --mixing 60 {top_up_each_hour(3)}")
+    == 0
+  expect Stdout.out == hourly_top_ups
+}
+
+const high_target: [u8] = embed "printouts/high_target.txt"
+
+test "three days in a thirsty tank with a high target" {
+  expect run(
+    "--takeover 1440 --days 3 --every 1440 --drink 50 --mixing 60 --target-ec 2400"
+      + " --nutrient-limit 1000"
+  ) == 0
+  expect Stdout.out == high_target
+}
+
+const weak_acid: [u8] = embed "printouts/weak_acid.txt"
+
+test "a day in which a weak acid is always due" {
+  expect run(
+    "--takeover 0 --every 720 --start-ec 1400 --tank 2000 --drink 200 --acid-strength 0.2"
+      + " --acid-limit 5000 --nutrient-limit 5000"
+  ) == 0
+  expect Stdout.out == weak_acid
+}
+
+const acid_before_top_up: [u8] = embed "printouts/acid_before_top_up.txt"
+
+test "a day with acid just before the top-up" {
+  expect run("--takeover 0 --every 720 --drink 30 --start-ec 1470 --start-ph 5.90 --outage 0-465")
+    == 0
+  expect Stdout.out == acid_before_top_up
+}
+
+const turns_in_shadow: [u8] = embed "printouts/turns_in_shadow.txt"
+
+test "a day whose turns go on through an outage and the takeover, up to both limits" {
+  expect run(
+    "--takeover 170 --every 720 --start-ec 1390 --start-ph 6.20 --tank 1937 --drink 900"
+      + " --acid-strength 0.2 --acid-limit 2000 --nutrient-limit 900 --outage 100-130"
+  ) == 0
+  expect Stdout.out == turns_in_shadow
+}
+
+const large_top_up: [u8] = embed "printouts/large_top_up.txt"
+
+test "two days with a large top-up and no doses" {
+  expect run(
+    "--takeover 0 --days 2 --drink 50 --start-ec 3000 --nutrient-limit 0 --acid-limit 0"
+      + " --every 40"
+  ) == 0
+  expect Stdout.out == large_top_up
+}
+
+const dose_with_top_up: [u8] = embed "printouts/dose_with_top_up.txt"
+
+test "two days whose only doses come with a large top-up" {
+  expect run(
+    "--takeover 0 --days 2 --every 120 --drink 50 --acid-limit 0 --nutrient-limit 30"
+      + " --outage 0-1920"
+  ) == 0
+  expect Stdout.out == dose_with_top_up
 }
