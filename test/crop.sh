@@ -78,4 +78,7 @@ done
 
 # A year, to show that a long log of doses doesn't slow each minute down.
 "$PROGRAM" --days 365 --takeover 100000 --every 1440 > out
-grep -q 'day 365, new: .* EC 13[78]. to 14[012]., ' out
+grep -q 'day 364, new: .* EC 13[78]. to 14[012]., ' out
+
+# On the last day, acid at 07:45 holds the nutrient for the top-up back until 08:05.
+grep -q 'day 365, new: .* EC 1364 to 1414, ' out
