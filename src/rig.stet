@@ -201,6 +201,8 @@ pub fn Rig.step(edit self, events: Events) -> Step {
   }
 
   step = Step { reading, water_ml, ran, wanted, used_today: @pumps.used_today }
+
+  // A tank that's half full outlasts this minute.
   proof drinks_at_most_half(@tank.profile, now, now + 1)
   @tank.pass_minute(now)
   @pumps.pass_minute()
