@@ -20,7 +20,7 @@ It prints each pulse that differs, both tanks' readings, and each day's totals. 
     *     25   1 00:25  1197  6.50  nutrient 10 mL    1197  6.50  (nutrient 23 mL)
     *     30   1 00:30  1236  6.51  nutrient 10 mL    1236  6.51  nutrient 13 mL    takeover
     *     35   1 00:35  1275  6.51  nutrient 10 mL    1275  6.51  -
-         180   1 03:00  1493  5.78  -                 1389  5.89  -
+         180   1 03:00  1493  5.78  -                 1401  5.91  -
 
 A `*` marks pulses that differ. One in brackets is a shadow: it's what the new controller would give
 if it took over in that minute, and it didn't run. EC is the nutrients' strength, in µS/cm, and the
@@ -64,10 +64,14 @@ for an unsafe pulse. A 45-day crop takes under a second.
 ## How it works
 - **The tank** (src/tank.stet) is drunk from all day, and is filled with fresh water at 08:00. An
   addition shows nothing for 5 minutes, and blends in evenly over the rest of the mixing period.
+  Each minute's share mixes by volume with the water that has blended so far. The probes read that
+  water, and the plants drink it, taking nutrient at 1.5 times its EC.
 - **The old controller** (legacy/) gives a fixed pulse every five minutes while a reading is off.
 - **The new controller** (src/controller.stet) sizes a pulse to what will be missing once the doses
   and top-ups have mixed in, and adds a little for error that has accumulated. It goes by the litres
   that are left, and gives nothing if even 1 mL would be too much.
+- **Its turns** (src/turns.stet) say which pump may run when both are due. Each lasts two hours, and
+  the nutrient's comes first.
 - **The pumps** (src/pumps.stet) keep the one log of doses, so the takeover has nothing to copy.
   The old controller also keeps counts of its own, so it's told of each dose that the new one gives.
 
@@ -112,15 +116,16 @@ Nothing is proved about the C code. While the old controller is in charge, the f
 **What it gives while it's in charge,** judged by its estimate and not by the tank
 - A pulse never goes more than 12 µS/cm or 0.03 pH past the target, however low the tank is, and is
   at most three times the old controller's.
-- It checks every five minutes. A pulse is due if the EC is at least 20 µS/cm too low, or the pH at
-  least 0.05 too high, counting accumulated error. It gives no pulse that isn't due.
-- A pulse that's due runs unless the other pump's last dose is still mixing. It's the whole mL that
-  are missing, or as many as one pulse and the day's limit allow. If both pumps could run, the
-  nutrient does.
+- It checks every five minutes. A pump is due if the EC is at least 20 µS/cm too low, or the pH at
+  least 0.05 too high, counting accumulated error, and its pulse would be at least 1 mL. That's the
+  whole mL that are missing, or as many as one pulse and the day's limit allow. It gives no other pulse.
+- If only one pump is due, it runs unless the other's last dose is still mixing. If both are, the
+  same goes for the one whose turn it is, and the other gives nothing.
+- Turns are counted from the check at which the acid became due: minutes 0 to 119 are the
+  nutrient's, 120 to 239 the acid's, and so on. Only a fresh check at which the acid isn't due ends
+  the count, so it goes on through pulses, outages, midnight and the takeover.
+- While the readings are fresh, a pump that stays due runs within four hours (src/waiting.stet).
 - With no top-up mixing, a pump gives nothing if its reading has reached the target.
-
-**It isn't proved that a waiting pump ever gets its turn.** One that keeps running can shut the other
-out for days, whether it's the nutrient or the acid. REVIEWS.md has a run of each.
 
 ## What's only tested
 - **How well the estimate matches the tank.** The proofs stop at the estimate. In generated runs
@@ -132,15 +137,36 @@ out for days, whether it's the nutrient or the acid. REVIEWS.md has a run of eac
 - The C controller and its smoothing, each against a plain version. That includes its counting the
   new controller's doses, so that a hand-back doesn't stop the run.
 - That a hand-back changes nothing before its minute, and nothing in the other tank.
+- That mixing neither makes nor loses nutrient. The tank is compared with a ledger in every minute,
+  for generated doses and top-ups that overlap. Those tests also check that the blended water never
+  runs low, since the proof that the tank never runs dry counts water that hasn't blended yet.
 - The model's EC and pH, reading the options, and the printout.
 
+## Limits
 **Other tanks can overshoot by more,** since the estimate fits less well when the mixing period is
-near 10 minutes. In 3,000 random runs by hand, the readings went up to 59 µS/cm or 0.12 pH past the
-target from the default start, and up to 147 µS/cm or 0.18 pH from plain water. Those aren't
-limits: REVIEWS.md has runs that go 250 µS/cm and 0.20 pH past it.
+near 10 minutes. In 3,000 random two-day runs by hand, the readings went up to 36 µS/cm or 0.09 pH
+past the target from the default start, and up to 140 µS/cm or 0.21 pH from plain water. It can be
+more: with a higher target, a run in REVIEWS.md goes 250 µS/cm past it.
 
-**The acid may wait for days when the nutrient can't keep up.** The nutrient goes first in both
-controllers, so while it's short and under its limit, no acid runs. The pH passes 8 in this run:
+**Under the old controller, either pump can still shut the other out for days.** It takes no turns,
+before the takeover or after a hand-back. It gives no nutrient in the first of these runs, and the EC
+falls to 577. In the second it gives no acid, and the pH reaches 7.98.
 
+    tmp/main --takeover 0 --days 7 --tank 2000 --drink 200 --start-ec 1400 --acid-strength 0.2 \
+      --acid-limit 5000 --nutrient-limit 5000
     tmp/main --takeover 0 --days 10 --tank 2000 --drink 1000 --nutrient-strength 50 \
       --nutrient-limit 100000
+
+**Acid given just before a top-up still holds the nutrient back until it has mixed.** In
+`--takeover 1440 --days 45`, the new controller's lowest EC is about 1385 on most days. On day 15 it
+gives acid at 07:55, so the nutrient waits until 08:15, and the EC dips to 1295. A top-up that comes in
+the acid's turn can keep the nutrient waiting for longer.
+
+**Where 1 mL is too strong, a level drifts with no dose and no warning.** Dilute the stock. The new
+controller lets the pH reach 7.57 in this run:
+
+    tmp/main --takeover 0 --days 10 --tank 10 --drink 1 --acid-strength 20 --acid-pulse 1 \
+      --nutrient-strength 5000 --nutrient-pulse 1
+
+**A reading stops at the end of its probe's range, with no note.** The ranges are 0 to 10,000 µS/cm,
+and pH 0 to 14.
