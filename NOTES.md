@@ -1,10 +1,5 @@
 # Notes
 
-## Open questions about the spec
-- Should a top-up that comes in the acid's turn keep the nutrient waiting? It does, by the rule for
-  turns. In `--takeover 1440 --days 10 --drink 50 --mixing 60 --target-ec 2400 --nutrient-limit 1000`,
-  that takes day 6's EC to 1248, against 1530 under the old controller, and about 1895 on most days.
-
 ## Rules that must always hold
 1. No pump gives more than its limit in a day. Every dose counts exactly once, whichever controller
    asked for it, and neither the takeover nor a hand-back starts the count again.

@@ -159,8 +159,13 @@ falls to 577. In the second it gives no acid, and the pH reaches 7.98.
 
 **Acid given just before a top-up still holds the nutrient back until it has mixed.** In
 `--takeover 1440 --days 45`, the new controller's lowest EC is about 1385 on most days. On day 15 it
-gives acid at 07:55, so the nutrient waits until 08:15, and the EC dips to 1295. A top-up that comes in
-the acid's turn can keep the nutrient waiting for longer.
+gives acid at 07:55, so the nutrient waits until 08:15, and the EC dips to 1295.
+
+**A top-up that comes in the acid's turn keeps the nutrient waiting.** In this run the new
+controller's lowest EC is about 1895 on most days. On day 6 it's 1248, against 1530 under the old
+controller.
+
+    tmp/main --takeover 1440 --days 10 --drink 50 --mixing 60 --target-ec 2400 --nutrient-limit 1000
 
 **Where 1 mL is too strong, a level drifts with no dose and no warning.** Dilute the stock. The new
 controller lets the pH reach 7.57 in this run:
