@@ -140,9 +140,10 @@ test "a bad option is refused, and nothing runs" {
     ("--takeover 0 --hand-back -1", "--hand-back"),
     ("--takeover 0 --hand-back 99999999999999999999", "--hand-back"),
     ("--takeover 0 --hand-back", "--hand-back"),
-    ("--takeover 0 --days 2 --top-up 2880", "before minute 2880"),
+    ("--takeover 0 --days 2 --top-up 2880", "before minute 2880, or the run needs more --days"),
     ("--takeover 0 --outage 1440-1500", "before minute 1440"),
     ("--takeover 0 --outage 9-3", "--outage has to be two minutes"),
+    ("--takeover 0 --outage 660-600", "--outage has to be two minutes, the earlier one first"),
     ("--takeover 0 --days 0", "--days must be at least 1"),
     ("--takeover 0 --every 0", "--every must be at least 1"),
     ("--takeover 0 --target-ph 14.01", "--target-ph must be 0 to 14"),
@@ -306,5 +307,38 @@ test "two days whose only doses come with a large top-up" {
     "dose_with_top_up.txt",
     "--takeover 0 --days 2 --every 120 --drink 50 --acid-limit 0 --nutrient-limit 30"
       + " --outage 0-1920",
+  )
+}
+
+test "after a hand-back, the old controller's nutrient waits for the new one's acid" {
+  expect_printout("hand_back_after_acid.txt", "--takeover 0 --hand-back 55 --every 720")
+}
+
+test "after a hand-back, the new controller's doses count toward the limit" {
+  expect_printout(
+    "hand_back_near_limit.txt",
+    "--takeover 0 --hand-back 400 --nutrient-limit 100 --every 720",
+  )
+}
+
+test "a top-up that comes in the acid's turn keeps the nutrient waiting" {
+  expect_printout(
+    "top_up_in_acid_turn.txt",
+    "--takeover 0 --every 720 --start-ec 1480 --start-ph 7.40 --drink 30"
+      + " --acid-strength 0.2 --acid-limit 800 --outage 0-340 --outage 660-9999",
+  )
+}
+
+test "the limit starts again at midnight" {
+  expect_printout(
+    "limit_at_midnight.txt",
+    "--takeover 0 --days 2 --every 1440 --outage 0-1400 --start-ec 200 --nutrient-limit 150",
+  )
+}
+
+test "a reading stops at the end of its probe's range" {
+  expect_printout(
+    "end_of_probe_range.txt",
+    "--takeover 60 --every 360 --tank 10 --drink 1.000 --acid-strength 10",
   )
 }
