@@ -74,6 +74,9 @@ pub fn Controller.new(
 
 // Call this once a minute, with none for a stale reading, the water added in that minute, and the
 // tank's level with that water in it.
+//
+// The claims before "No neglect" each rule out a harm. The rest say exactly what it gives and
+// remembers. Where the two kinds overlap, the first is there to catch a mistake in the second.
 pub fn Controller.decide(
   edit self,
   pumps: Pumps,
@@ -91,6 +94,60 @@ pub fn Controller.decide(
 
   // Nor does the first fresh minute stand in for the stale ones.
   claim (@ec_error - old @ec_error).abs() <= 40 and (@ph_error - old @ph_error).abs() <= 10
+
+  // **No overdose.** Whatever has accumulated, a pulse goes at most 12 µS/cm or 0.03 pH past the
+  // target, once the doses and the fresh water have mixed in. Both sides are multiplied by the
+  // level, so that nothing is rounded.
+  claim if result is some(pulse) and reading is some(seen) {
+    short = @steps_short(pulse.pump, pumps, seen, level_ml)
+    match pulse.pump {
+      :nutrient => pulse.ml * @profile.nutrient_strength * 1000 <= (short + 12) * level_ml
+      :acid => pulse.ml * @profile.acid_strength.units * 1000 <= (short + 3) * level_ml
+    }
+  }
+
+  // **No needless dose.** A tank that has enough gets nothing, unless fresh water is on its way.
+  claim if result is some(pulse) and reading is some(seen) {
+    lasts = @profile.mixing_minutes + 4
+    @top_ups.any(top_up => pumps.now - top_up.minute < lasts) or match pulse.pump {
+      :nutrient => seen.ec < @target.ec
+      :acid => seen.ph > @target.ph
+    }
+  }
+
+  // **No unsafe pulse.** Each fits the day's limit, and waits for the other pump's dose to mix.
+  claim if result is some(pulse) { pulse.ml <= pumps.allowance(pulse.pump) }
+
+  // **No neglect.** A pump that's due gives all that's due, unless the other's dose is still
+  // mixing. If both are due, only the one whose turn it is gives anything. Nothing runs except at
+  // a fresh check.
+  claim if reading is some(seen) and pumps.now % 5 == 0 {
+    nutrient_ml = @due_ml(:nutrient, pumps, seen, level_ml)
+    acid_ml = @due_ml(:acid, pumps, seen, level_ml)
+    is_acid_turn =
+      @turns.acid_due_since is some(since) and (pumps.now - since).floor_mod(240) >= 120
+    pump: Pump = if nutrient_ml > 0 and not is_acid_turn { :nutrient } else { :acid }
+    ml = if pump == :nutrient { nutrient_ml } else { acid_ml }
+    if ml > 0 and not pumps.is_waiting(pump) {
+      result is some(pulse) and pulse.pump == pump and pulse.ml == ml
+    } else {
+      result is none
+    }
+  } else {
+    result is none
+  }
+
+  // **The count of turns** starts when the acid becomes due, and only ends at a fresh check at
+  // which it isn't.
+  claim if reading is some(seen) and pumps.now % 5 == 0 {
+    if @due_ml(:acid, pumps, seen, level_ml) > 0 {
+      @turns.acid_due_since == ((old @turns.acid_due_since) else pumps.now)
+    } else {
+      @turns.acid_due_since is none
+    }
+  } else {
+    @turns == old @turns
+  }
 
   // **Accumulated error.** A small shortfall adds to it, and a small surplus pays it off.
   claim if reading is some(seen) {
@@ -119,79 +176,8 @@ pub fn Controller.decide(
       }
   }
 
-  // **No overdose.** Whatever has accumulated, a pulse goes at most 12 µS/cm or 0.03 pH past the
-  // target, once the doses and the fresh water have mixed in. Both sides are multiplied by the
-  // level, so that nothing is rounded.
-  claim if result is some(pulse) and reading is some(seen) {
-    short = @steps_short(pulse.pump, pumps, seen, level_ml)
-    match pulse.pump {
-      :nutrient => pulse.ml * @profile.nutrient_strength * 1000 <= (short + 12) * level_ml
-      :acid => pulse.ml * @profile.acid_strength.units * 1000 <= (short + 3) * level_ml
-    }
-  }
-
-  claim if result is some(pulse) {
-    match pulse.pump {
-      :nutrient => pulse.ml <= 3 * @fixed_pulses.nutrient
-      :acid => pulse.ml <= 3 * @fixed_pulses.acid
-    }
-  }
-
-  // **The count of turns** starts when the acid becomes due, and only ends at a fresh check at
-  // which it isn't.
-  claim if reading is some(seen) and pumps.now % 5 == 0 {
-    if @due_ml(:acid, pumps, seen, level_ml) > 0 {
-      @turns.acid_due_since == ((old @turns.acid_due_since) else pumps.now)
-    } else {
-      @turns.acid_due_since is none
-    }
-  } else {
-    @turns == old @turns
-  }
-
-  // **No neglect.** A pump that's due gives all that's due, unless the other's dose is still
-  // mixing. If both are due, only the one whose turn it is gives anything.
-  claim if reading is some(seen) and pumps.now % 5 == 0 {
-    nutrient_ml = @due_ml(:nutrient, pumps, seen, level_ml)
-    acid_ml = @due_ml(:acid, pumps, seen, level_ml)
-    is_acid_turn =
-      @turns.acid_due_since is some(since) and (pumps.now - since).floor_mod(240) >= 120
-    pump: Pump = if nutrient_ml > 0 and not is_acid_turn { :nutrient } else { :acid }
-    ml = if pump == :nutrient { nutrient_ml } else { acid_ml }
-    if ml > 0 and not pumps.is_waiting(pump) {
-      result is some(pulse) and pulse.pump == pump and pulse.ml == ml
-    } else {
-      result is none
-    }
-  }
-
-  // **Only when due.** There's no pulse between checks, or for a shortfall that may be noise, and
-  // none gives more than is short, counting accumulated error.
-  claim if result is some(pulse) and reading is some(seen) {
-    short = @steps_short(pulse.pump, pumps, seen, level_ml)
-    pumps.now % 5 == 0 and match pulse.pump {
-      :nutrient => {
-        demand = short + @ec_error / 240
-        demand >= 20 and pulse.ml * @profile.nutrient_strength * 1000 <= demand * level_ml
-      }
-      :acid => {
-        demand = short + @ph_error / 240
-        demand >= 5 and pulse.ml * @profile.acid_strength.units * 1000 <= demand * level_ml
-      }
-    }
-  }
-
-  // Nothing is added to a tank that has enough already, unless fresh water is on its way.
-  claim if result is some(pulse) and reading is some(seen) {
-    lasts = @profile.mixing_minutes + 4
-    @top_ups.any(top_up => pumps.now - top_up.minute < lasts) or match pulse.pump {
-      :nutrient => seen.ec < @target.ec
-      :acid => seen.ph > @target.ph
-    }
-  }
-
+  // **The grower's settings** never change.
   claim @target == old @target and @profile == old @profile and @fixed_pulses == old @fixed_pulses
-  claim if result is some(pulse) { pulse.ml <= pumps.allowance(pulse.pump) }
 
   @top_ups.retain(top_up => not top_up.is_seen(@profile, pumps.now))
   fresh = reading else {
@@ -208,10 +194,16 @@ pub fn Controller.decide(
 
   if pumps.now % check_minutes != 0 { return none }
 
-  proof mul_monotonic(ec_shortfall + @ec_error / trim_minutes, ec_shortfall + 12, level_ml)
-  proof mul_monotonic(ph_shortfall + @ph_error / trim_minutes, ph_shortfall + 3, level_ml)
-  nutrient = @due_pulse(:nutrient, ec_shortfall + @ec_error / trim_minutes, pumps, level_ml)
-  acid = @due_pulse(:acid, ph_shortfall + @ph_error / trim_minutes, pumps, level_ml)
+  ec_demand = ec_shortfall + @ec_error / trim_minutes
+  ph_demand = ph_shortfall + @ph_error / trim_minutes
+
+  // Accumulated error adds at most 12 or 3 steps to a shortfall. "No overdose" needs those bounds
+  // multiplied by the level.
+  proof mul_monotonic(ec_demand, ec_shortfall + 12, level_ml)
+  proof mul_monotonic(ph_demand, ph_shortfall + 3, level_ml)
+
+  nutrient = @due_pulse(:nutrient, ec_demand, pumps, level_ml)
+  acid = @due_pulse(:acid, ph_demand, pumps, level_ml)
   pump = try @turns.choose(pumps.now, nutrient is not none, acid is not none)
   if pumps.is_waiting(pump) { return none }
 
