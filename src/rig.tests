@@ -16,6 +16,18 @@ fn Rig.run_for(edit self, minutes: Int, events: Events = Events {}) -> List<Step
   steps
 }
 
+fn Rig.follow(edit self, timetable: Schedule, until: Minute) {
+  while @pumps.now < until { _ = @step(timetable.events(@pumps.now)) }
+}
+
+// Lets the plants drink until this minute, with no samples, no top-ups and neither controller.
+fn Rig.skip_to(edit self, minute: Minute) {
+  while @pumps.now < minute {
+    @tank.pass_minute(@pumps.now)
+    @pumps.pass_minute()
+  }
+}
+
 fn highest_ec(steps: [Step]) -> Int {
   steps.filter_map(step => step.reading?.ec).max() else panic("there was a reading")
 }
@@ -252,10 +264,7 @@ test "the rules hold around midnight, whenever the takeover, hand-back, outages 
   var rig = Rig.new(setup, from, hand_back: in_charge.map(minutes => from + 1 + Int(minutes)))
 
   // Skip to 23:00, so that the first doses come near midnight.
-  for _ in 0..1380 {
-    rig.tank.pass_minute(rig.pumps.now)
-    rig.pumps.pass_minute()
-  }
+  rig.skip_to(1380)
 
   steps = rig.run_spells(spells) + rig.run_for(120)
   expect_rules_hold(1380, steps, limits, profile.mixing_minutes)
@@ -277,10 +286,7 @@ test "whatever the outages and top-ups, the tank ends near the target and never 
   // The tank is too weak for the old controller to overshoot in its few minutes.
   limits = Amounts { nutrient: 1000, acid: 1000 }
   var rig = Rig.new(Setup { ..weak_tank, start: Reading { ec, ph }, limits }, drunk + shadow)
-  for _ in 0..drunk {
-    rig.tank.pass_minute(rig.pumps.now)
-    rig.pumps.pass_minute()
-  }
+  rig.skip_to(drunk)
 
   steps = rig.run_for(1, Events { is_top_up: true }) + rig.run_spells(spells) + rig.run_for(240)
   readings = steps.filter_map(step => step.reading)
@@ -347,10 +353,7 @@ test "a 40 L tank lands on the target, though doses for 100 L would take it past
 // The sensors miss those minutes of `gaps`, counted from the top-up, in which nobody decides.
 fn samples_after_top_up(minute: Minute, takeover: Minute, gaps: [Gap]) -> List<Reading> {
   var rig = Rig.new(Setup { ..weak_tank, start: Reading { ec: 1476, ph: 5.61 } }, takeover)
-  for _ in 0..minute {
-    rig.tank.pass_minute(rig.pumps.now)
-    rig.pumps.pass_minute()
-  }
+  rig.skip_to(minute)
 
   var samples = List<Reading>()
   for age in 0..60 {
@@ -382,7 +385,7 @@ test "after an outage of any length, a full tank comes back to the target and no
   to = from + each(30, 600, 3000)
   timetable = Schedule { outages: [Outage { from, to }], extra_top_ups: [to - 30] }
   var rig = Rig.new(weak_tank, each(0, 30))
-  for minute in 0..to { _ = rig.step(timetable.events(minute)) }
+  rig.follow(timetable, until: to)
   steps = rig.run_for(180)
   expect 1380 <= highest_ec(steps) <= 1420
   expect steps.all(step => step.reading is some(now) and now.ph >= 5.85)
@@ -393,7 +396,7 @@ test "a low tank doesn't overshoot after an outage, and ends as it would with no
   // would take it near 1420. Turns are counted from minute 180, so the nutrient's begins at 3300.
   timetable = Schedule { outages: [Outage { from: 0, to: 180 }, Outage { from: 192, to: 3300 }] }
   var rig = Rig.new(weak_tank, 0)
-  for minute in 0..3300 { _ = rig.step(timetable.events(minute)) }
+  rig.follow(timetable, until: 3300)
   if each(false, true) {
     rig.new_controller = Controller.new(usual_tank, usual_pulses, weak_tank.target)
   }
@@ -405,7 +408,7 @@ test "the count of turns outlasts an outage of days" {
   // It starts at minute 0, so minutes 3240 to 3359 are the acid's.
   timetable = Schedule { outages: [Outage { from: 12, to: 3300 }] }
   var rig = Rig.new(weak_tank, 0)
-  for minute in 0..3300 { _ = rig.step(timetable.events(minute)) }
+  rig.follow(timetable, until: 3300)
   step = rig.step(Events {})
   expect step.reading is some(seen) and seen.ec < 1200
   expect step.ran == Pulse { pump: :acid, ml: 15 }
