@@ -1,8 +1,14 @@
 import ./fixtures { usual_pulses, usual_tank }
+import ./helpers { wait_until }
 import ./measures { Amounts, Minute }
+import ./pumps { Dose }
 
 const target = Reading { ec: 1400, ph: 5.90 }
 const full_ml = 100_000
+
+// Daily limits.
+const tight = Amounts { nutrient: 50, acid: 50 }
+const ample = Amounts { nutrient: 100_000, acid: 100_000 }
 
 fn nutrient(ml: PulseMl) -> Pulse { Pulse { pump: :nutrient, ml } }
 fn acid(ml: PulseMl) -> Pulse { Pulse { pump: :acid, ml } }
@@ -13,13 +19,13 @@ fn new_controller(profile: TankProfile = usual_tank) -> Controller {
 
 // Returns pumps that gave these pulses at minute 0, and have been idle until `now`.
 fn pumps_at(now: Minute, pulses: [Pulse], profile: TankProfile = usual_tank) -> Pumps {
-  var pumps = Pumps.new(Amounts { nutrient: 50, acid: 50 }, profile.mixing_minutes)
+  var pumps = Pumps.new(tight, profile.mixing_minutes)
   for pulse in pulses {
     if pulse.ml > pumps.allowance(pulse.pump) { panic("a test's pulses keep to the rules") }
     pumps.run(pulse)
   }
 
-  while pumps.now < now { pumps.pass_minute() }
+  wait_until(edit pumps, now)
   pumps
 }
 
@@ -168,17 +174,25 @@ test "a top-up from before a stale minute is kept, and is expected to show soone
   expect controller.decide(pumps_at(35, []), target, 0, full_ml) == nutrient(21)
 }
 
-// Shows one controller each reading for that many minutes. Returns its first pulse, and when.
-fn first_pulse(spells: [(Reading?, Int)]) -> (Int, Pulse)? {
-  var controller = new_controller(), pumps = pumps_at(0, [])
+// Shows one controller each reading for that many minutes, and runs its pulses.
+fn doses_given(spells: [(Reading?, Int)], from: Minute, limits: Amounts) -> List<Dose> {
+  var controller = new_controller(), pumps = Pumps.new(limits, usual_tank.mixing_minutes)
+  wait_until(edit pumps, from)
   for (reading, minutes) in spells {
     for _ in 0..minutes {
-      if controller.decide(pumps, reading, 0, full_ml) is some(pulse) { return (pumps.now, pulse) }
+      if controller.decide(pumps, reading, 0, full_ml) is some(pulse) { pumps.run(pulse) }
       pumps.pass_minute()
     }
   }
 
-  none
+  pumps.doses
+}
+
+// Returns the first pulse that runs, and when.
+fn first_pulse(spells: [(Reading?, Int)]) -> (Int, Pulse)? {
+  doses = doses_given(spells, from: 0, limits: tight)
+  first = try doses.first()
+  (first.minute, first.pulse)
 }
 
 const slightly_weak = Reading { ec: 1390, ph: 5.90 }
@@ -231,25 +245,14 @@ test "stale minutes add nothing to the accumulated error, however many there are
     == (240 + stale, nutrient(5))
 }
 
-// Shows one controller each reading for that many minutes, and runs its pulses. Returns the minutes
-// in which a pump ran that wasn't the last to run.
+// Returns the minutes in which a pump ran that wasn't the last to run.
 fn turns_taken(spells: [(Reading?, Int)], from: Minute = 0, limits: Amounts = ample) -> Text {
-  var controller = new_controller(), pumps = Pumps.new(limits, usual_tank.mixing_minutes)
-  while pumps.now < from { pumps.pass_minute() }
-  for (reading, minutes) in spells {
-    for _ in 0..minutes {
-      if controller.decide(pumps, reading, 0, full_ml) is some(pulse) { pumps.run(pulse) }
-      pumps.pass_minute()
-    }
-  }
-
-  pumps.doses
+  doses_given(spells, from, limits)
     .chunks_by(dose => dose.pulse.pump)
     .map(doses => "{doses[0].pulse.pump} {doses[0].minute}")
     .join(", ")
 }
 
-const ample = Amounts { nutrient: 100_000, acid: 100_000 }
 const needs_both = Reading { ec: 0, ph: 14 }
 const needs_nutrient = Reading { ec: 0, ph: 5.90 }
 const needs_acid = Reading { ec: 1400, ph: 14 }
