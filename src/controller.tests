@@ -1,9 +1,8 @@
-import ./fixtures { usual_pulses, usual_tank }
+import ./fixtures { usual_pulses, usual_tank, usual_target }
 import ./helpers { wait_until }
 import ./measures { Amounts, Minute }
 import ./pumps { Dose }
 
-const target = Reading { ec: 1400, ph: 5.90 }
 const full_ml = 100_000
 
 // Daily limits.
@@ -14,7 +13,7 @@ fn nutrient(ml: PulseMl) -> Pulse { Pulse { pump: :nutrient, ml } }
 fn acid(ml: PulseMl) -> Pulse { Pulse { pump: :acid, ml } }
 
 fn new_controller(profile: TankProfile = usual_tank) -> Controller {
-  Controller.new(profile, usual_pulses, target)
+  Controller.new(profile, usual_pulses, usual_target)
 }
 
 // Returns pumps that gave these pulses at minute 0, and have been idle until `now`.
@@ -52,7 +51,7 @@ test "a pulse is sized to the shortfall, every five minutes, with the nutrient f
 }
 
 test "the largest pulse is three times the old controller's, for each pump" {
-  var controller = Controller.new(usual_tank, FixedPulses { nutrient: 1, acid: 16 }, target)
+  var controller = Controller.new(usual_tank, FixedPulses { nutrient: 1, acid: 16 }, usual_target)
   expect controller.decide(pumps_at(0, []), Reading { ec: 0, ph: 14 }, 0, full_ml) == nutrient(3)
   expect controller.decide(pumps_at(5, []), Reading { ec: 1400, ph: 14 }, 0, full_ml) == acid(48)
 }
@@ -80,11 +79,11 @@ test "a dose is remembered until 4 minutes after the mixing period" {
 
 test "a top-up is remembered as long, or 4 minutes less after a stale minute" {
   slow = TankProfile { ..usual_tank, mixing_minutes: 60 }
-  (reading, ml) = each((some(target), 12), (none, 10))  // 24/56 or 20/56 of it is unseen
+  (reading, ml) = each((some(usual_target), 12), (none, 10))  // 24/56 or 20/56 of it is unseen
   var controller = new_controller(slow)
-  _ = controller.decide(pumps_at(0, [], slow), target, 10_000, full_ml)
+  _ = controller.decide(pumps_at(0, [], slow), usual_target, 10_000, full_ml)
   _ = controller.decide(pumps_at(2, [], slow), reading, 0, full_ml)
-  expect controller.decide(pumps_at(40, [], slow), target, 0, full_ml) == nutrient(ml)
+  expect controller.decide(pumps_at(40, [], slow), usual_target, 0, full_ml) == nutrient(ml)
 }
 
 test "a pulse and the doses still mixing are both reckoned by the water that's left" {
@@ -124,54 +123,58 @@ test "a pulse is cut to what's left of the limit, and then the other pump has it
 test "a top-up is made up for before it shows, and only until it shows" {
   // 5 L of fresh water will take 60 from the EC, and add 0.07 to the pH.
   var controller = new_controller()
-  expect controller.decide(pumps_at(0, []), target, 5000, full_ml) == nutrient(15)
-  expect controller.decide(pumps_at(5, [nutrient(15)]), target, 0, full_ml) is none
+  expect controller.decide(pumps_at(0, []), usual_target, 5000, full_ml) == nutrient(15)
+  expect controller.decide(pumps_at(5, [nutrient(15)]), usual_target, 0, full_ml) is none
   expect controller.decide(pumps_at(5, []), Reading { ec: 1500, ph: 5.90 }, 0, full_ml) == acid(7)
-  expect controller.decide(pumps_at(25, []), target, 0, full_ml) is none
+  expect controller.decide(pumps_at(25, []), usual_target, 0, full_ml) is none
   expect controller.top_ups.is_empty()
 }
 
 test "unseen water is a share of the full tank, whatever the level" {
   // 2 L in 40 will take 60 from the EC, and 1 mL in the 20 L that are left adds 20.
   var controller = new_controller(TankProfile { ..usual_tank, litres: 40 })
-  expect controller.decide(pumps_at(0, []), target, 2000, 20_000) == nutrient(3)
+  expect controller.decide(pumps_at(0, []), usual_target, 2000, 20_000) == nutrient(3)
 }
 
 test "a top-up between checks waits for the next one" {
   var controller = new_controller()
-  expect controller.decide(pumps_at(each(1..5), []), target, 5000, full_ml) is none
-  expect controller.decide(pumps_at(5, []), target, 0, full_ml) == nutrient(15)
+  expect controller.decide(pumps_at(each(1..5), []), usual_target, 5000, full_ml) is none
+  expect controller.decide(pumps_at(5, []), usual_target, 0, full_ml) == nutrient(15)
 }
 
 test "top-ups that overlap are each made up for, by their own age" {
   // Fresh water is 1200 weaker than this tank, so each litre that's unseen calls for 3 mL.
   var controller = new_controller()
-  expect controller.decide(pumps_at(0, []), target, 4000, full_ml) == nutrient(12)
+  expect controller.decide(pumps_at(0, []), usual_target, 4000, full_ml) == nutrient(12)
 
   // 3.5 L and 2.5 L
-  expect controller.decide(pumps_at(10, []), target, 2500, full_ml) == nutrient(18)
-  expect controller.decide(pumps_at(20, []), target, 0, full_ml) == nutrient(9)     // 1 L and 2.2 L
-  expect controller.decide(pumps_at(25, []), target, 1000, full_ml) == nutrient(7)  // 1.4 L and 1 L
+  expect controller.decide(pumps_at(10, []), usual_target, 2500, full_ml) == nutrient(18)
+
+  // 1 L and 2.2 L
+  expect controller.decide(pumps_at(20, []), usual_target, 0, full_ml) == nutrient(9)
+
+  // 1.4 L and 1 L
+  expect controller.decide(pumps_at(25, []), usual_target, 1000, full_ml) == nutrient(7)
 }
 
 test "a top-up in a stale minute isn't owed afterward" {
   var controller = new_controller()
   expect controller.decide(pumps_at(2, []), none, 5000, full_ml) is none
-  expect controller.decide(pumps_at(5, []), target, 0, full_ml) is none
+  expect controller.decide(pumps_at(5, []), usual_target, 0, full_ml) is none
 }
 
 test "a top-up from before a stale minute is kept, and is expected to show sooner" {
   var controller = new_controller()
-  _ = controller.decide(pumps_at(0, []), target, 8000, full_ml)
+  _ = controller.decide(pumps_at(0, []), usual_target, 8000, full_ml)
   expect controller.decide(pumps_at(2, []), none, 0, full_ml) is none
 
   // 5 L, and not 7 L
-  expect controller.decide(pumps_at(10, []), target, 0, full_ml) == nutrient(15)
-  expect controller.decide(pumps_at(20, []), target, 0, full_ml) is none
+  expect controller.decide(pumps_at(10, []), usual_target, 0, full_ml) == nutrient(15)
+  expect controller.decide(pumps_at(20, []), usual_target, 0, full_ml) is none
 
   // One that comes after the gap isn't.
-  _ = controller.decide(pumps_at(25, []), target, 8000, full_ml)
-  expect controller.decide(pumps_at(35, []), target, 0, full_ml) == nutrient(21)
+  _ = controller.decide(pumps_at(25, []), usual_target, 8000, full_ml)
+  expect controller.decide(pumps_at(35, []), usual_target, 0, full_ml) == nutrient(21)
 }
 
 // Shows one controller each reading for that many minutes, and runs its pulses.

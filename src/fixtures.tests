@@ -1,6 +1,7 @@
 // The command's defaults, for the tests of its parts.
-import ./measures { FixedPulses, TankProfile }
+import ./measures { FixedPulses, Reading, TankProfile }
 
+pub const usual_target = Reading { ec: 1400, ph: 5.90 }
 pub const usual_pulses = FixedPulses { nutrient: 10, acid: 5 }
 
 pub const usual_tank = TankProfile {

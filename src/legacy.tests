@@ -1,5 +1,5 @@
 // These tests call the real C code.
-import ./fixtures { usual_pulses }
+import ./fixtures { usual_pulses, usual_target }
 
 const low = Reading { ec: 1000, ph: 6.00 }
 const high = Reading { ec: 1400, ph: 6.40 }
@@ -31,12 +31,11 @@ test "the smoothing agrees with a floating-point average" (first: Reading, sampl
   }
 }
 
-const target = Reading { ec: 1400, ph: 5.90 }
 const nutrient = Pulse { pump: :nutrient, ml: 10 }
 const acid = Pulse { pump: :acid, ml: 5 }
 
 fn old_controller() -> OldController {
-  OldController.start(target, Amounts { nutrient: 25, acid: 10 }, 20, usual_pulses)
+  OldController.start(usual_target, Amounts { nutrient: 25, acid: 10 }, 20, usual_pulses)
 }
 
 fn first_pulse(minute: Minute, reading: Reading?) -> Pulse? {
@@ -114,7 +113,7 @@ fn plain_pulse(
 
 table Sight | reading: Reading? {
   stale     | none
-  on_target | target
+  on_target | usual_target
   weak      | Reading { ec: 1389, ph: 5.93 }
   alkaline  | Reading { ec: 1390, ph: 5.94 }
   both      | low
@@ -132,7 +131,7 @@ test "the old controller agrees with a plain version around midnight" (
   spells: Spells,
 ) {
   limits = Amounts { nutrient: nutrient_limit, acid: acid_limit }
-  var controller = OldController.start(target, limits, mixing, pulses)
+  var controller = OldController.start(usual_target, limits, mixing, pulses)
   var given = List<(Int, Pulse)>(), minute = 1380
   for (sight, minutes, other_pulse) in spells {
     if other_pulse is some(ran) {
@@ -160,7 +159,11 @@ test "the old controller's counts start again even if it's stale at midnight" {
 }
 
 test "a limit that needs more than 32 bits reaches the C code whole" {
-  var controller =
-    OldController.start(target, Amounts { nutrient: 1 << 32, acid: 1 << 32 }, 20, usual_pulses)
+  var controller = OldController.start(
+    usual_target,
+    Amounts { nutrient: 1 << 32, acid: 1 << 32 },
+    20,
+    usual_pulses,
+  )
   expect controller.decide(0, low) == nutrient and controller.decide(20, high) == acid
 }

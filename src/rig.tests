@@ -1,4 +1,4 @@
-import ./fixtures { usual_pulses, usual_tank }
+import ./fixtures { usual_pulses, usual_tank, usual_target }
 import ./measures { Ph }
 import ./schedule { Outage, Schedule }
 
@@ -6,7 +6,7 @@ const weak_tank = Setup {
   profile: usual_tank,
   fixed_pulses: usual_pulses,
   start: Reading { ec: 1100, ph: 6.50 },
-  target: Reading { ec: 1400, ph: 5.90 },
+  target: usual_target,
   limits: Amounts { nutrient: 200, acid: 150 },
 }
 
@@ -321,9 +321,10 @@ fn expect_first_pulse_fits(
 
   // Noise can add 8 µS/cm or 0.02 pH twice, and the level can sink by a twentieth as the doses mix.
   mixed = rig.tank.sample(rig.pumps.now)
+  target_ph = usual_target.ph.units
   expect match pulse.pump {
-    :nutrient => mixed.ec <= 1400 + 12 + 16 + (1400 - seen.ec) / 20
-    :acid => mixed.ph.units >= 590 - 3 - 4 - (seen.ph.units - 590) / 20
+    :nutrient => mixed.ec <= usual_target.ec + 12 + 16 + (usual_target.ec - seen.ec) / 20
+    :acid => mixed.ph.units >= target_ph - 3 - 4 - (seen.ph.units - target_ph) / 20
   }
 }
 
