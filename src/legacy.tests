@@ -31,23 +31,23 @@ test "the smoothing agrees with a floating-point average" (first: Reading, sampl
   }
 }
 
-const nutrient = Pulse { pump: :nutrient, ml: 10 }
-const acid = Pulse { pump: :acid, ml: 5 }
+const fixed_nutrient = Pulse { pump: :nutrient, ml: 10 }
+const fixed_acid = Pulse { pump: :acid, ml: 5 }
 
 fn old_controller() -> OldController {
   OldController.start(usual_target, Amounts { nutrient: 25, acid: 10 }, 20, usual_pulses)
 }
 
-fn first_pulse(minute: Minute, reading: Reading?) -> Pulse? {
+fn first_decision(minute: Minute, reading: Reading?) -> Pulse? {
   var controller = old_controller()
   controller.decide(minute, reading)
 }
 
-test first_pulse {
+test first_decision {
   0, Reading { ec: 1390, ph: 5.93 } => none
-  0, Reading { ec: 1389, ph: 5.93 } => nutrient
-  0, Reading { ec: 1390, ph: 5.94 } => acid
-  5, low                            => nutrient
+  0, Reading { ec: 1389, ph: 5.93 } => fixed_nutrient
+  0, Reading { ec: 1390, ph: 5.94 } => fixed_acid
+  5, low                            => fixed_nutrient
   6, low                            => none
   5, none                           => none
 }
@@ -60,20 +60,20 @@ test "the old controller keeps to its limits each day, and waits between the pum
 
   // The acid pump is still mixing at midnight, so it keeps its turn.
   expect pulses == [
-    (1400, nutrient),
-    (1405, nutrient),
-    (1425, acid),
-    (1430, acid),
-    (1440, acid),
-    (1445, acid),
-    (1465, nutrient),
-    (1470, nutrient),
+    (1400, fixed_nutrient),
+    (1405, fixed_nutrient),
+    (1425, fixed_acid),
+    (1430, fixed_acid),
+    (1440, fixed_acid),
+    (1445, fixed_acid),
+    (1465, fixed_nutrient),
+    (1470, fixed_nutrient),
   ]
 }
 
 test "another controller's pulse counts toward the limit of its own day" {
   (given_at, ml, next) =
-    each((1440, 15, some(nutrient)), (1440, 16, none), (1435, 25, some(nutrient)))
+    each((1440, 15, some(fixed_nutrient)), (1440, 16, none), (1435, 25, some(fixed_nutrient)))
   var controller = old_controller()
   controller.record(given_at, Pulse { pump: :nutrient, ml })
   expect controller.decide(1445, low) == next
@@ -83,7 +83,8 @@ test "the other pump waits for another controller's pulse, even across midnight"
   var controller = old_controller()
   controller.record(1430, Pulse { pump: :acid, ml: 1 })
   weak = Reading { ec: 1000, ph: 5.90 }
-  expect [1435, 1445, 1450].map(minute => controller.decide(minute, weak)) == [none, none, nutrient]
+  expect [1435, 1445, 1450].map(minute => controller.decide(minute, weak))
+    == [none, none, fixed_nutrient]
 }
 
 // The old controller's rules, worked out from the list of the pulses that have run so far.
@@ -119,21 +120,21 @@ table Sight | reading: Reading? {
   both      | low
 }
 
-// In a spell that has a pulse, another controller runs the pumps, and gives that pulse at its
-// start.
-type Spells = List<(Sight, u8, Pulse?)> where it.size <= 12
+// A shift is some minutes in which one controller runs the pumps. If it has a pulse, another
+// controller gives that at its start. Otherwise the old one is in charge, and sees one reading.
+type Shifts = List<(Sight, u8, Pulse?)> where it.size <= 12
 
 test "the old controller agrees with a plain version around midnight" (
   nutrient_limit: u8,
   acid_limit: u8,
   mixing: MixingMinutes,
   pulses: FixedPulses,
-  spells: Spells,
+  shifts: Shifts,
 ) {
   limits = Amounts { nutrient: nutrient_limit, acid: acid_limit }
   var controller = OldController.start(usual_target, limits, mixing, pulses)
   var given = List<(Int, Pulse)>(), minute = 1380
-  for (sight, minutes, other_pulse) in spells {
+  for (sight, minutes, other_pulse) in shifts {
     if other_pulse is some(ran) {
       controller.record(minute, ran)
       given.push((minute, ran))
@@ -153,9 +154,9 @@ test "the old controller agrees with a plain version around midnight" (
 test "the old controller's counts start again even if it's stale at midnight" {
   var controller = old_controller()
   expect [1425, 1430, 1435].map(minute => controller.decide(minute, low))
-    == [nutrient, nutrient, none]
+    == [fixed_nutrient, fixed_nutrient, none]
   for minute in 1436..1445 { _ = controller.decide(minute, none) }
-  expect controller.decide(1445, low) == nutrient
+  expect controller.decide(1445, low) == fixed_nutrient
 }
 
 test "a limit that needs more than 32 bits reaches the C code whole" {
@@ -165,5 +166,5 @@ test "a limit that needs more than 32 bits reaches the C code whole" {
     20,
     usual_pulses,
   )
-  expect controller.decide(0, low) == nutrient and controller.decide(20, high) == acid
+  expect controller.decide(0, low) == fixed_nutrient and controller.decide(20, high) == fixed_acid
 }
