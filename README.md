@@ -124,7 +124,7 @@ Nothing is proved about the C code. While the old controller is in charge, the f
 - Turns are counted from the check at which the acid became due: minutes 0 to 119 are the
   nutrient's, 120 to 239 the acid's, and so on. Only a fresh check at which the acid isn't due ends
   the count, so it goes on through pulses, outages, midnight and the takeover.
-- While the readings are fresh, a pump that stays due runs within four hours (src/waiting.stet).
+- While the readings are fresh, a pump that stays due runs within four hours (src/four_hour_proof.stet).
 - With no top-up mixing, a pump gives nothing if its reading has reached the target.
 
 ## What's only tested

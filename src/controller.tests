@@ -113,7 +113,7 @@ test "if 1 mL would be too much there's no pulse, and the acid doesn't wait for 
   expect decision(0, [], Reading { ec: 1351, ph: 6.09 }, strong) is none
 }
 
-test "a pulse is cut to what's left of the limit, and then the other pump has its turn" {
+test "a pulse is cut to what's left of the limit, and then the other pump is due alone" {
   far = Reading { ec: 0, ph: 14 }
   expect decision(5, [nutrient(47)], far) == nutrient(3)
   expect decision(15, [nutrient(50)], far) is none

@@ -58,7 +58,7 @@ test "the old controller keeps to its limits each day, and waits between the pum
     if controller.decide(minute, low) is some(pulse) { pulses.push((minute, pulse)) }
   }
 
-  // The acid pump is still mixing at midnight, so it keeps its turn.
+  // At midnight the acid is still mixing, so the nutrient has to wait and the acid runs again.
   expect pulses == [
     (1400, fixed_nutrient),
     (1405, fixed_nutrient),

@@ -338,7 +338,7 @@ test "on any tank, the first pulse after the takeover mixes in without going far
   expect_first_pulse_fits(profile, fixed_pulses, start, check, has_shadow)
 }
 
-test "nor does it go far past the target on a tank that's nearly half empty" {
+test "on a nearly half-empty tank, the takeover's first pulse doesn't go far past the target" {
   mixing_minutes = each(10, 60)
   profile = TankProfile { ..usual_tank, litres: 40, daily_drink: 20, mixing_minutes }
   start = Reading { ec: each(1600, 3000), ph: 6.20 }

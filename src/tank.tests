@@ -170,7 +170,7 @@ test "mixing neither makes nor loses anything, however doses and top-ups overlap
   expect_ledger_balances(profile, first, pourings)
 }
 
-test "nor does it in a half-empty tank, with a dose or a top-up every minute" {
+test "mixing neither makes nor loses anything in a half-empty tank that's added to every minute" {
   (litres, daily_drink) = each((10, 5), (2000, 1000))
   profile = TankProfile {
     ..usual_tank,

@@ -1,4 +1,5 @@
-// States how long the new controller can keep a pump waiting. It's only here to be proved.
+// Proves that under the new controller, a pump that stays due runs within four hours. The command
+// never calls this code.
 import ./controller { Controller }
 import ./measures { LevelMl, Minute, Pump, Reading, WaterMl }
 import ./pumps { Pumps }
