@@ -77,32 +77,48 @@ pub fn Tank.pass_minute(edit self, minute: Minute) {
   claim @level_ml == old @level_ml - drunk_between(@profile, minute, minute + 1)
   claim @profile == old @profile
 
+  // Each step works on the water that the one before it left, so another order would change the
+  // readings. The plants drink this minute's shares too, and its fresh water doesn't dilute their
+  // rise in pH.
+  @mix_additions()
+  @drink(drink_ml(@profile, minute))
+  @ph += ph_rise_per_minute
+}
+
+// Blends in this minute's share of each addition that has reached the probes.
+fn Tank.mix_additions(edit self) {
+  // An age counts the minute that's passing, so the last share is due at an age of the whole mixing
+  // period. Dropping an addition before blending would lose that share.
   for edit addition in @mixing { addition.age += 1 }
   for addition in @mixing.filter(addition => addition.age > travel_minutes) {
     @blend(addition.liquid, addition.ml / F64(@profile.mixing_minutes - travel_minutes))
   }
 
   @mixing.retain(addition => addition.age < @profile.mixing_minutes)
-
-  drunk_ml = drink_ml(@profile, minute)
-  @level_ml -= drunk_ml
-  @blended_ml -= F64(drunk_ml)
-  @ec -= @ec * (nutrient_appetite - 1.0) * F64(drunk_ml) / @blended_ml
-  @ph += ph_rise_per_minute
 }
 
 fn Tank.blend(edit self, liquid: Liquid, ml: F64) {
-  if liquid is :water { @blended_ml += ml }
-
-  share = ml / @blended_ml
   match liquid {
-    :dose(:nutrient) => @ec += share * F64(@profile.strength(:nutrient))
-    :dose(:acid) => @ph -= share * F64(@profile.strength(:acid)) / 100.0
+    :dose(:nutrient) => @ec += ml / @blended_ml * F64(@profile.strength(:nutrient))
+    :dose(:acid) => @ph -= ml / @blended_ml * F64(@profile.strength(:acid)) / 100.0
     :water => {
+      // Unlike a dose, water adds volume, so it's a share of the new total.
+      @blended_ml += ml
+      share = ml / @blended_ml
       @ec += share * (F64(fresh_water.ec) - @ec)
       @ph += share * (F64(fresh_water.ph) - @ph)
     }
   }
+}
+
+fn Tank.drink(edit self, ml: Int) {
+  @level_ml -= ml
+  @blended_ml -= F64(ml)
+
+  // Drinking at the tank's own EC would leave the EC as it is. So only the nutrient that the plants
+  // take beyond that weakens the water that's left.
+  extra_appetite = nutrient_appetite - 1.0
+  @ec -= @ec * extra_appetite * F64(ml) / @blended_ml
 }
 
 // Returns what the probes show, which stops at the ends of their ranges. The noise depends only on
