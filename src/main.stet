@@ -9,7 +9,7 @@ import ./measures {
 import ./pumps { Pumps }
 import ./report { Interval, Report, Row }
 import ./rig { Rig, Setup }
-import ./schedule { Outage, Schedule }
+import ./schedule { Outage, Schedule, daily_top_up_before }
 import ./tank { Tank, drinks_at_most_half, drunk_between }
 
 // Every dose goes through the one function that checks it, logs it and pours it.
@@ -64,6 +64,22 @@ Options is cli.Cli {
 
 fn Options.minutes(self) -> Size { Int(@days) * minutes_per_day }
 
+fn Options.setup(self) -> Setup {
+  Setup {
+    profile: TankProfile {
+      litres: @tank,
+      daily_drink: @drink,
+      mixing_minutes: @mixing,
+      nutrient_strength: @nutrient_strength,
+      acid_strength: @acid_strength,
+    },
+    fixed_pulses: FixedPulses { nutrient: @nutrient_pulse, acid: @acid_pulse },
+    start: Reading { ec: @start_ec, ph: @start_ph },
+    target: Reading { ec: @target_ec, ph: @target_ph },
+    limits: Amounts { nutrient: @nutrient_limit, acid: @acid_limit },
+  }
+}
+
 fn read_options() -> Options {
   options = cli.read<Options>("doser")
   end = options.minutes()
@@ -86,6 +102,7 @@ fn read_options() -> Options {
   options
 }
 
+// Runs both tanks a minute at a time, and prints them side by side.
 fn compare(options: Options, print: fn([u8]) fails io.Error) {
   // The rules are kept for the tank, the limits, the targets and the minutes that the grower gave.
   claim before Rig.new(setup, takeover, hand_back) {
@@ -118,20 +135,7 @@ fn compare(options: Options, print: fn([u8]) fails io.Error) {
   // **Never dry.** Neither tank is ever less than half full.
   claim before Rig.step(stepped, _) { 2 * stepped.tank.level_ml >= options.tank * 1000 }
 
-  setup = Setup {
-    profile: TankProfile {
-      litres: options.tank,
-      daily_drink: options.drink,
-      mixing_minutes: options.mixing,
-      nutrient_strength: options.nutrient_strength,
-      acid_strength: options.acid_strength,
-    },
-    fixed_pulses: FixedPulses { nutrient: options.nutrient_pulse, acid: options.acid_pulse },
-    start: Reading { ec: options.start_ec, ph: options.start_ph },
-    target: Reading { ec: options.target_ec, ph: options.target_ph },
-    limits: Amounts { nutrient: options.nutrient_limit, acid: options.acid_limit },
-  }
-
+  setup = options.setup()
   timetable = Schedule { outages: options.outages, extra_top_ups: options.top_ups }
   var kept = Rig.new(setup, takeover: none)
   var changed = Rig.new(setup, options.takeover, options.hand_back)
@@ -144,10 +148,11 @@ fn compare(options: Options, print: fn([u8]) fails io.Error) {
 
     // Both tanks were filled at the last 08:00 or since, and only lack what was drunk after that.
     invariant 0 <= last_filled <= minute
-    invariant minute - last_filled <= (minute - 481).floor_mod(1440) + 1
+    invariant last_filled >= daily_top_up_before(minute)
     invariant kept.tank.missing_ml() == drunk_between(setup.profile, last_filled, minute)
     invariant changed.tank.missing_ml() == kept.tank.missing_ml()
 
+    // That was at most a day ago, so they're still half full.
     proof drinks_at_most_half(setup.profile, last_filled, minute)
     events = timetable.events(minute)
     spec last_filled = if events.is_top_up { minute } else { last_filled }

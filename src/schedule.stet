@@ -5,6 +5,13 @@ import ./rig { Events }
 // The grower fills the tank at 08:00 every day.
 const daily_top_up = 8 * 60
 
+// The latest 08:00 before this minute, which is negative until the run has had one. At 08:00 itself
+// it's yesterday's, since a minute begins before its top-up is poured.
+pub spec fn daily_top_up_before(minute: Int) -> Int {
+  previous = minute - 1
+  previous - (previous - 8 * 60).floor_mod(1440)
+}
+
 // The sensors give no samples from minute `from` until they're back at minute `to`.
 pub data Outage { from: Minute, to: Minute } where from < to
 
