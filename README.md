@@ -1,14 +1,28 @@
 # Changing dosers mid-crop
 
-Replaces the dosing decisions of an old C hydroponic controller, on a running tank, without
-forgetting the doses that haven't mixed in yet.
+This command lets a hydroponic grower rehearse replacing an old dosing controller in the middle of a
+crop. The old one, written in C, keeps pumping nutrient or acid until its probes notice, so it
+overshoots. The new one allows for the doses and fresh water that are still mixing, even those from
+before it took over.
 
-The command runs two copies of a model tank. One keeps the old controller. In the other, the new
-controller shadows it, and then takes over at the minute that you choose. Both read the probes
-through the old controller's smoothing, in C.
+The command runs two copies of a model tank, and drives no real pumps. One tank keeps the old
+controller. In the other, the new controller first shadows it, deciding without dosing, and then takes
+over at the minute that you choose.
+
+Whichever minute that is, you can rely on three rules:
+- **No pump gives more than its daily limit.** Every dose counts exactly once, whichever controller
+  gave it.
+- **The two pumps never run within the same mixing period.**
+- **No pump runs while the reading is stale,** and no catch-up dose builds up meanwhile. A reading is
+  stale in any minute in which the sensors give no sample.
+
+They're proved for the new controller. Each of the old one's pulses is checked instead, and the run
+stops before one that's over a limit, too soon or in a stale minute. The rules don't promise that a
+tank stays on target, so read the [limits](#limits) too.
 
 ## Running it
-It needs a C compiler to build, and tmp/main.foreign beside it to run.
+You need Stet and a C compiler to build it, and tmp/main.foreign has to stay beside the program. This
+runs one day from midnight, with the takeover at minute 30:
 
     stet build
     tmp/main --takeover 30
@@ -23,11 +37,23 @@ It prints each pulse that differs, both tanks' readings, and each day's totals. 
          180   1 03:00  1493  5.78  -                 1401  5.91  -
 
 A `*` marks pulses that differ. One in brackets is a shadow: it's what the new controller would give
-if it took over in that minute, and it didn't run. EC is the nutrients' strength, in µS/cm, and the
-target is 1400. At minute 35 the new controller knows that enough is on its way, while the old one
-keeps pumping and overshoots.
+if it took over in that minute, and it didn't run. EC is the nutrients' strength, in µS/cm. At
+minute 35 the new controller knows that enough is on its way to reach 1400, while the old one keeps
+pumping and overshoots.
 
-This run has a tight limit, a sensor outage, and an extra top-up just before the takeover:
+These options set the targets, the daily limits and the tank's first levels.
+
+| Option | Meaning | Default |
+|-|-|-|
+| `--target-ec EC` | the EC to keep | 1400 |
+| `--target-ph PH` | the pH to keep | 5.90 |
+| `--nutrient-limit ML` | the most nutrient in a day, in mL | 200 |
+| `--acid-limit ML` | the most acid in a day, in mL | 150 |
+| `--start-ec EC` | the tank's first EC | 1100 |
+| `--start-ph PH` | the tank's first pH | 6.50 |
+
+The tank is topped up with fresh water at 08:00 each day. This run of three days has a tight limit, a
+sensor outage, and an extra top-up just before the takeover:
 
     tmp/main --days 3 --takeover 2500 --nutrient-limit 80 --outage 1800-2100 --top-up 2495
 
@@ -61,92 +87,72 @@ less needs a `--drink`, since the default is more than half of it.
 `--help` lists the options. It exits with 2 for a bad one, and with 1 if the old controller asks
 for an unsafe pulse. A 45-day crop takes under a second.
 
-## How it works
-- **The tank** (src/tank.stet) is drunk from all day, and is filled with fresh water at 08:00. An
-  addition shows nothing for 5 minutes, and blends in evenly over the rest of the mixing period.
-  Each minute's share mixes by volume with the water that has blended so far. The probes read that
-  water, and the plants drink it, taking nutrient at 1.5 times its EC.
-- **The old controller** (legacy/) gives a fixed pulse every five minutes while a reading is off.
-- **The new controller** (src/controller.stet) sizes a pulse to what will be missing once the doses
-  and top-ups have mixed in, and adds a little for error that has accumulated. It goes by the litres
-  that are left, and gives nothing if even 1 mL would be too much.
-- **Its turns** (src/turns.stet) say which pump may run when both are due. Each lasts two hours, and
-  the nutrient's comes first.
-- **The pumps** (src/pumps.stet) keep the one log of doses, so the takeover has nothing to copy.
-  The old controller also keeps counts of its own, so it's told of each dose that the new one gives.
-
 ## What's proved
-These hold for any readings and any takeover and hand-back minutes, with the tank, pulses, limits,
-targets, outages and top-ups that the options give.
+These hold for any readings and any options that the command accepts. Nothing is proved about the C
+code.
 
-**The tank** never runs dry, and is at least half full at the start of every minute. In a run's first
-m minutes the plants drink m/1440 of the daily amount, rounded down to a mL, and a top-up fills it.
+**The three rules above hold for the new controller,** counting the old one's doses too. Each pulse
+that runs is poured once, and each day's totals are the sums of those pulses.
 
-**The pumps**
-- No pump gives more than its limit in a day. Each pulse that runs is poured once and counted once,
-  and no other is.
-- The two pumps' doses are at least your mixing period apart.
-- No pump runs in a minute whose reading is stale.
-- Only the new controller's pulses run from the takeover until any hand-back. Only the old one's run
-  before the takeover, and from the hand-back on.
-- The old controller is told once of each pulse that the new one runs, and of no shadow.
-- The tank that keeps the old controller is given no takeover and no hand-back.
-- Each sample is smoothed once, and both controllers are given that same reading. Neither a takeover
-  nor a hand-back starts the smoothing again.
+**Only one controller runs the pumps at a time.** It's the new one from the takeover until any
+hand-back, and the old one before and after, so a shadow never reaches the tank. Both see the same
+smoothed reading, and changing between them resets neither the smoothing nor what they remember. The
+old one is told once of each pulse that the new one runs.
 
-Nothing is proved about the C code. While the old controller is in charge, the first three rules are
-**checked on every pulse**, and the run stops before one that would break them.
+**The new controller forgets nothing that's still mixing.** It estimates what the readings will be
+once everything has mixed in. That estimate counts each dose, whoever gave it, and each top-up that
+came while the sensors were on, until they're expected to have shown.
 
-**What the new controller remembers**
-- Every minute, in the shadow too, it's given the log of real doses, the smoothed reading, any top-up
-  as the tank reports it, and the level after that top-up. That the tank reports the right amount of
-  water is only tested.
-- The takeover resets nothing that it remembers.
-- Its estimate of what's still mixing counts each dose in the log by its age, until 4 minutes after
-  the mixing period, whoever gave it. It counts each top-up in the same way, however many overlap,
-  unless it came in a stale minute. If the sensors go out after a top-up, it's still counted, and is
-  expected to show 4 minutes sooner.
-- In that estimate, 1 mL moves a reading by its strength divided by the litres that are left. Fresh
-  water is a share of the full tank.
-- In a stale minute it accumulates no error and takes on no top-up.
-- In any other minute, even the first after an outage, it accumulates only that minute's estimated
-  shortfall, and only if that's within 40 µS/cm or 0.10 pH. A surplus within those bounds is taken
-  off the accumulated error, down to 0.
+**By that estimate, it never overdoses.** However low the tank is, a pulse goes at most 12 µS/cm or
+0.03 pH past the target. A pump whose reading has reached the target gives nothing, unless a top-up is
+mixing.
 
-**What it gives while it's in charge,** judged by its estimate and not by the tank
-- A pulse never goes more than 12 µS/cm or 0.03 pH past the target, however low the tank is, and is
-  at most three times the old controller's.
-- It checks every five minutes. A pump is due if the EC is at least 20 µS/cm too low, or the pH at
-  least 0.05 too high, counting accumulated error, and its pulse would be at least 1 mL. That's the
-  whole mL that are missing, or as many as one pulse and the day's limit allow. It gives no other pulse.
-- If only one pump is due, it runs unless the other's last dose is still mixing. If both are, the
-  same goes for the one whose turn it is, and the other gives nothing.
-- Turns are counted from the check at which the acid became due: minutes 0 to 119 are the
-  nutrient's, 120 to 239 the acid's, and so on. Only a fresh check at which the acid isn't due ends
-  the count, so it goes on through pulses, outages, midnight and the takeover.
-- While the readings are fresh, a pump that stays due runs within four hours (src/four_hour_proof.stet).
-- With no top-up mixing, a pump gives nothing if its reading has reached the target.
+**It gives exactly what's due.** It checks every five minutes, and gives nothing in between. A pump is
+due if the estimated EC is at least 20 µS/cm too low, or the pH at least 0.05 too high, counting
+accumulated error, and its pulse would be at least 1 mL. The pulse is the whole mL that are missing,
+cut to three times the old controller's pulse and to what's left of the day's limit. A pump that's due
+alone runs, unless the other's dose is still mixing.
+
+**It lets neither pump shut the other out.** While it's in charge and the readings are fresh, a pump
+that stays due runs within four hours. If both are due, only the one whose turn it is may run, even if
+it has to wait for the other's dose to mix. Turns last two hours, the nutrient's first, and are counted
+from the check at which the acid became due. Only a fresh check at which the acid isn't due ends that
+count, so it goes on through pulses, outages, midnight and the takeover.
+
+**An outage leaves no dose owed.** In a stale minute the new controller accumulates no error, and
+doesn't plan for any water that's added. In any other minute, even in the shadow, it accumulates only
+that minute's estimated shortfall, and only if that's within 40 µS/cm or 0.10 pH. A surplus within
+those bounds pays the error off, but isn't saved up.
+
+**The tank never runs dry.** A top-up fills it, and it's at least half full at the start of every
+minute, counting water that hasn't blended in yet.
 
 ## What's only tested
-- **How well the estimate matches the tank.** The proofs stop at the estimate. In generated runs
-  of the default tank and targets, from weak and just filled, with outages, more top-ups and no
-  hand-back, the readings never go more than 35 µS/cm or 0.09 pH past the target, and end close to it.
-  Samples that are missed between checks deepen the dip after a 10 L top-up by at most 30 µS/cm.
-  On generated tanks, only the first pulse after the takeover is judged by the tank.
-- That a small shortfall which lasts accumulates enough error for a pulse in the end.
-- The C controller and its smoothing, each against a plain version. That includes its counting the
+- **The estimate is close to the tank.** In generated runs of the default tank and targets, from weak
+  and just filled, with outages, more top-ups and no hand-back, the readings never go more than
+  35 µS/cm or 0.09 pH past the target, and end close to it. Samples that are missed between checks
+  deepen the dip after a 10 L top-up by at most 30 µS/cm. On generated tanks, only the first pulse
+  after the takeover is judged by the tank.
+- **A small shortfall that lasts is dosed for in the end.**
+- **The C controller and its smoothing agree with plain versions of them.** That includes counting the
   new controller's doses, so that a hand-back doesn't stop the run.
-- That a hand-back changes nothing before its minute, and nothing in the other tank.
-- That mixing neither makes nor loses nutrient. The tank is compared with a ledger in every minute,
-  for generated doses and top-ups that overlap. Those tests also check that the blended water never
-  runs low, since the proof that the tank never runs dry counts water that hasn't blended yet.
-- The model's EC and pH, reading the options, and the printout.
+- **A hand-back changes nothing before its minute,** and nothing in the other tank.
+- **Mixing neither makes nor loses nutrient.** The tank's EC and pH are compared with a ledger in every
+  minute, for generated doses and top-ups that overlap. Tests also check that the blended water never
+  runs low, and that a top-up reports the right amount of water.
+- **The options are read correctly, and the printout is right.** Whole printouts are compared with the
+  files in src/printouts/.
+
+To check it all, run `stet prove --thorough`, and then `stet test --thorough --scripts`.
 
 ## Limits
 **Other tanks can overshoot by more,** since the estimate fits less well when the mixing period is
 near 10 minutes. In 3,000 random two-day runs by hand, the readings went up to 36 µS/cm or 0.09 pH
 past the target from the default start, and up to 140 µS/cm or 0.21 pH from plain water. It can be
-more: with a higher target, a run in REVIEWS.md goes 250 µS/cm past it.
+more with a higher target. In this run the new controller goes 250 µS/cm past it:
+
+    tmp/main --takeover 0 --start-ec 200 --start-ph 7.4 --target-ec 2400 --mixing 11 --tank 20 \
+      --drink 2 --nutrient-strength 1000 --nutrient-pulse 20 --acid-pulse 20
 
 **Under the old controller, either pump can still shut the other out for days.** It takes no turns,
 before the takeover or after a hand-back. It gives no nutrient in the first of these runs, and the EC
@@ -175,3 +181,19 @@ controller lets the pH reach 7.57 in this run:
 
 **A reading stops at the end of its probe's range, with no note.** The ranges are 0 to 10,000 µS/cm,
 and pH 0 to 14.
+
+## How it works
+- **The tank** (src/tank.stet) is drunk from all day, and is filled with fresh water at 08:00. An
+  addition shows nothing for 5 minutes, and blends in evenly over the rest of the mixing period.
+  Each minute's share mixes by volume with the water that has blended so far. The probes read that
+  water, and the plants drink it, taking nutrient at 1.5 times its EC.
+- **The old controller** (legacy/) gives a fixed pulse every five minutes while a reading is off. Both
+  controllers read the probes through its smoothing.
+- **The new controller** (src/controller.stet) sizes a pulse to what will be missing once the doses
+  and top-ups have mixed in, and adds a little for error that has accumulated. It goes by the litres
+  that are left, and gives nothing if even 1 mL would be too much.
+- **Its turns** (src/turns.stet) say which pump may run when both are due. The longest wait is proved
+  in src/four_hour_proof.stet, on a loop that runs the controller as the rig does.
+- **The pumps** (src/pumps.stet) keep the one log of doses, so the takeover has nothing to copy.
+  The old controller also keeps counts of its own, so it's told of each dose that the new one gives.
+- **The rig** (src/rig.stet) joins one tank to its pumps and both controllers, a minute at a time.
